@@ -1,0 +1,36 @@
+// Runs the real main on a simulated machine, with a store in the folder db.
+import server/scenarios { CommandResult, read_file_bytes, run_command, write_file }
+import ./main
+
+pub fn with_machine(scene: fn()) { scenarios.run(main.main, autostart: false, scene) }
+
+// Starts with an empty table of enrollments.
+pub fn with_store(scene: fn()) {
+  with_machine(() => {
+    run("create term department level residency")
+    scene()
+  })
+}
+
+// Runs a command that has to succeed, and returns what it printed.
+pub fn run(command: Str, input: Str = "") -> ignorable Text {
+  outcome = run_command("db {command}", input: input)
+  expect outcome.stderr == "" and outcome.exit_code == 0
+  outcome.stdout
+}
+
+pub fn expect_refusal(command: Str, message: Str, input: Str = "") {
+  expect run_command("db {command}", input: input)
+    == CommandResult { exit_code: 1, stderr: "summaries: {message}\n" }
+}
+
+pub fn expect_damage(command: Str, file: Str) {
+  expect run_command("db {command}")
+    == CommandResult { exit_code: 3, stderr: "summaries: \"db/{file}\" is damaged\n" }
+}
+
+pub fn flip_a_bit(file: Str) {
+  var contents = read_file_bytes("db/{file}") else panic("the file exists")
+  contents[contents.size / 2] ^= 1
+  write_file("db/{file}", contents)
+}

@@ -1,0 +1,7 @@
+// The ways that a command can fail, apart from an `io.Error`.
+
+// The user asked for something that can't be done. Nothing has changed.
+pub data Refused { message: Text }
+
+// One of the store's files doesn't hold what was written to it.
+pub data Damaged { file: Text }
