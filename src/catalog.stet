@@ -1,12 +1,14 @@
 // Everything that the store knows about its files. Saving the catalog is what commits a change.
 import bytes { Bytes }
 import crc
-import ./pages { max_columns }
+import ./files { FileId, FileKind, PageFile }
+import ./pages { Pages, max_columns }
 import ./problems { Refused }
 
-pub data Column { name: Text }
+// `values` lists the column's different values, in the order of their codes.
+pub data Column { name: Text, values: FileId? = none, value_count: Size = 0 }
 
-pub data Catalog { columns: List<Column> }
+pub data Catalog { columns: List<Column>, base: List<PageFile> = [], next_file: Size = 1 }
 
 pub Catalog is Bytes { is_saved = true }
 
@@ -31,6 +33,19 @@ pub fn Catalog.new(names: [Text]) -> Catalog {
   }
 
   Catalog { columns: names.map(name => Column { name }) }
+}
+
+pub fn Catalog.rows(self) -> Size { @base.sum(file => Int(file.records)) }
+
+pub fn Catalog.base_pages(self) -> Pages { @base.sum(file => Int(file.pages())) }
+
+pub fn Catalog.new_file(edit self, kind: FileKind) -> FileId {
+  @next_file += 1
+  FileId { kind, number: @next_file - 1 }
+}
+
+pub fn Catalog.files(self) -> List<FileId> {
+  @columns.filter_map(column => column.values) + @base.map(file => file.id)
 }
 
 // Adds a checksum to the contents of a file that's written whole.

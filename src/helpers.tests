@@ -34,3 +34,14 @@ pub fn flip_a_bit(file: Str) {
   contents[contents.size / 2] ^= 1
   write_file("db/{file}", contents)
 }
+
+pub const header = "term,department,level,residency\n"
+
+pub const few_rows = """
+  term,department,level,residency
+  fall,math,graduate,local
+  fall,math,undergraduate,local
+  fall,art,undergraduate,abroad
+  spring,math,graduate,abroad
+  fall,math,graduate,local
+  """

@@ -3,6 +3,7 @@ import cli
 import io
 import system
 import ./catalog { Catalog }
+import ./loading
 import ./problems { Damaged, Refused }
 import ./report
 import ./store
@@ -15,6 +16,7 @@ data Options {
 
 type Command =
   | create(columns: List<Text>)  // make a store for a table with these columns
+  | load(file: cli.FileOrDash)   // add the rows of a CSV file, whose first line names its columns
   | report                       // show the summaries, and the questions that each serves
 
 Options is cli.Cli { folder as "STORE", command as "COMMAND" }
@@ -25,6 +27,11 @@ fn run(folder: Path, command: Command) -> Text {
     :create(names) => {
       store.create(folder, Catalog.new(names))
       ""
+    }
+    :load(file) => {
+      var opened = store.open_to_edit(folder)
+      rows = loading.load(edit opened, io.reader_or_stdin(file.path()))
+      "Loaded {rows.with_noun("row")}.\n"
     }
     :report => report.overview(store.open_to_read(folder).catalog)
   }

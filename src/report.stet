@@ -2,5 +2,7 @@
 import ./catalog { Catalog }
 
 pub fn overview(catalog: Catalog) -> Text {
-  "Columns: {catalog.columns.map(column => column.name).join(", ")}\n"
+  names = catalog.columns.map(column => column.name).join(", ")
+  size = "{catalog.rows().with_noun("row")} in {catalog.base_pages().with_noun("page")}"
+  "Base table: {size} ({names})\n"
 }

@@ -1,13 +1,21 @@
 // The store's folder. No other module touches its files.
-import bytes
+//
+// A change first makes its new files durable, and then saves the catalog that names them. Whatever
+// the catalog doesn't name is removed, both after a change and before the next one.
+import bytes { Bytes }
 import io
 import ./catalog { Catalog, sealed, unsealed }
+import ./files { FileId, is_store_file }
 import ./problems { Damaged, Refused }
 
 const catalog_name = "catalog"
 
 // An open store. Commands that would change it wait until this is dropped.
 pub type Store { folder: io.Folder, lock: io.Lock, pub readonly catalog: Catalog }
+
+data ValueList { values: List<Text> }
+
+ValueList is Bytes { is_saved = true }
 
 pub fn create(path: Path, catalog: Catalog) {
   folder = io.Folder.open_or_create(path)
@@ -35,4 +43,54 @@ pub fn open_to_read(path: Path) -> Store {
   lock = folder.lock(shared: true)
   catalog = read_catalog(folder)
   Store { folder, lock, catalog }
+}
+
+pub fn open_to_edit(path: Path) -> Store {
+  folder = io.Folder.open_to_edit(path)
+  lock = folder.lock()
+  catalog = read_catalog(folder)
+
+  // The last command may have been killed before its changes were durable. We can't build on those
+  // while a power cut could still undo them.
+  folder.sync()
+  store = Store { folder, lock, catalog }
+  store.remove_leftovers()
+  store
+}
+
+fn Store.remove_leftovers(self) {
+  in_use = Set.of(@catalog.files().map(file => file.name()))
+  for name in @folder.list_names() {
+    if is_store_file(name) and not in_use.has(name) { @folder.remove(name) }
+  }
+}
+
+pub fn Store.commit(edit self, take catalog: Catalog) {
+  @folder.save(catalog_name, sealed(bytes.encode(catalog)))
+  @catalog = catalog
+  @remove_leftovers()
+}
+
+fn Store.damaged(self, file: FileId) -> Damaged { Damaged { file: @folder.name_of(file.name()) } }
+
+// Returns a column's values, in the order of their codes.
+pub fn Store.read_values(self, column: Int) -> List<Text> {
+  id = @catalog.columns[column].values else return []
+  file = @folder.read(id.name())
+  contents = unsealed(file) else fail @damaged(id)
+  list = bytes.try_decode<ValueList>(contents) else fail @damaged(id)
+  if list.values.size != @catalog.columns[column].value_count { fail @damaged(id) }
+  take list.values
+}
+
+pub fn Store.write_values(self, id: FileId, take values: List<Text>) {
+  require id.kind == :values
+
+  @folder.save(id.name(), sealed(bytes.encode(ValueList { values })))
+}
+
+pub fn Store.write_rows(self, id: FileId, pages: [u8]) {
+  require id.kind == :rows
+
+  @folder.save(id.name(), pages)
 }

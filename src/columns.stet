@@ -1,0 +1,6 @@
+// Sets of the table's columns.
+
+// The columns' positions in the table, in rising order.
+pub type Columns = List<Int>
+
+pub fn all(count: Size) -> Columns { List.filled_by(count, position => position) }

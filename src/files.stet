@@ -1,0 +1,21 @@
+// What the catalog records about each of the store's other files.
+import ./columns { Columns }
+import ./pages { Layout, Pages }
+
+pub type FileKind = rows | values | summary
+
+// A file is never changed once it's finished, and its number is never used for another.
+pub data FileId { kind: FileKind, number: Size }
+
+pub fn FileId.name(self) -> Text { "{@kind.name}-{@number}" }
+
+// Says whether the store could have given a file this name.
+pub fn is_store_file(name: Str) -> Bool {
+  (kind, some(number)) = name.cut('-') else return false
+  FileKind.from_name(kind) is not none and number.to_u64() is not none
+}
+
+// A part of the base table, or a summary.
+pub data PageFile { id: FileId, columns: Columns, layout: Layout, records: Size }
+
+pub fn PageFile.pages(self) -> Pages { @layout.pages_for(@records) }

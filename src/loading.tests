@@ -1,0 +1,51 @@
+import server/scenarios { check_all_or_nothing, read_file, write_file }
+import ./helpers { expect_damage, expect_refusal, few_rows, flip_a_bit, header, run, with_store }
+
+test "each load adds its rows" with scenarios {
+  with_store(() => {
+    write_file("rows.csv", few_rows)
+    expect run("load rows.csv") == "Loaded 5 rows.\n"
+    expect run("load -", "{header}fall,law,graduate,local") == "Loaded 1 row.\n"
+    expect run("load -", header) == "Loaded 0 rows.\n"
+    expect run("report").contains("6 rows in 2 pages")
+  })
+}
+
+test "a file with a mistake adds nothing" with scenarios {
+  with_store(() => {
+    expect_refusal("load -", "the file has no \"term\" column", "")
+    expect_refusal("load -", "the file has no \"level\" column", "term,department\n")
+    expect_refusal(
+      "load -",
+      "line 3: a row has a different number of cells than the header",
+      "{header}a,b,c,d\na,b,c\n",
+    )
+    expect_refusal("load -", "line 3: a quote isn't closed", "{header}a,b,c,d\na,b,c,\"d\n")
+    expect run("report").contains("0 rows in 0 pages")
+  })
+}
+
+test "only the store's own leftovers are removed" with scenarios {
+  with_store(() => {
+    write_file("db/rows-99", "left by a crash")
+    write_file("db/rows-to-check", "someone's notes")
+    run("load -", few_rows)
+    expect read_file("db/rows-99") is none and read_file("db/rows-to-check") is not none
+  })
+}
+
+test "a damaged list of values is reported" with scenarios {
+  with_store(() => {
+    run("load -", few_rows)
+    flip_a_bit("values-2")
+    expect_damage("load -", "values-2")
+  })
+}
+
+test "whatever fails, a load adds all of its rows or none" with scenarios {
+  with_store(() => {
+    run("load -", few_rows)
+    write_file("more.csv", "{header}winter,law,graduate,local\n")
+    check_all_or_nothing("db load more.csv", reads: ["db report"])
+  })
+}
