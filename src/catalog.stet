@@ -35,6 +35,15 @@ pub fn Catalog.new(names: [Text]) -> Catalog {
   Catalog { columns: names.map(name => Column { name }) }
 }
 
+pub fn Catalog.find_column(self, name: Str) -> Int {
+  @columns.find_where(column => column.name == name)
+    else fail Refused { message: "the table has no \"{name}\" column" }
+}
+
+pub fn Catalog.names(self, columns: [Int]) -> List<Text> {
+  columns.map(column => @columns[column].name)
+}
+
 pub fn Catalog.rows(self) -> Size { @base.sum(file => Int(file.records)) }
 
 pub fn Catalog.base_pages(self) -> Pages { @base.sum(file => Int(file.pages())) }

@@ -1,4 +1,5 @@
-import server/scenarios { check_all_or_nothing, read_file, write_file }
+import io
+import server/scenarios { check_all_or_nothing, main_host, read_file, write_file }
 import ./helpers { expect_damage, expect_refusal, few_rows, flip_a_bit, header, run, with_store }
 
 test "each load adds its rows" with scenarios {
@@ -46,6 +47,30 @@ test "whatever fails, a load adds all of its rows or none" with scenarios {
   with_store(() => {
     run("load -", few_rows)
     write_file("more.csv", "{header}winter,law,graduate,local\n")
-    check_all_or_nothing("db load more.csv", reads: ["db report"])
+    check_all_or_nothing("db load more.csv", reads: ["db report", "db count term department"])
+  })
+}
+
+test "columns are found by name, and others are ignored" with scenarios {
+  with_store(() => {
+    run("load -", "\u{feff}level,student,residency,department,term\r\nphd,Ann,local,art,fall\r\n")
+    expect run("count term department level residency")
+      == "term,department,level,residency,count\nfall,art,phd,local,1\n"
+  })
+}
+
+test "a long load is split into files, whose codes get wider as values are added" with scenarios {
+  with_store(() => {
+    rows = List.filled_by(600, n => "fall,d{n / 2},phd,local\n")
+    write_file("rows.csv", header + rows.join(""))
+    main_host().run_function(() => {
+      var opened = store.open_to_edit("db")
+      expect load(edit opened, io.reader("rows.csv"), cells_per_file: 800) == 600
+      expect opened.catalog.base.map(file => Int(file.layout.code_widths[1])) == [1, 1, 2]
+    })
+
+    expect run("count department department=d0 department=d299")
+      == "department,count\nd0,2\nd299,2\n"
+    expect run("count") == "count\n600\n"
   })
 }

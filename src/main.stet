@@ -3,8 +3,10 @@ import cli
 import io
 import system
 import ./catalog { Catalog }
+import ./counting
 import ./loading
 import ./problems { Damaged, Refused }
+import ./questions
 import ./report
 import ./store
 
@@ -17,6 +19,7 @@ data Options {
 type Command =
   | create(columns: List<Text>)  // make a store for a table with these columns
   | load(file: cli.FileOrDash)   // add the rows of a CSV file, whose first line names its columns
+  | count(words: List<Text>)     // count rows by each COLUMN, where each COLUMN=VALUE holds
   | report                       // show the summaries, and the questions that each serves
 
 Options is cli.Cli { folder as "STORE", command as "COMMAND" }
@@ -32,6 +35,10 @@ fn run(folder: Path, command: Command) -> Text {
       var opened = store.open_to_edit(folder)
       rows = loading.load(edit opened, io.reader_or_stdin(file.path()))
       "Loaded {rows.with_noun("row")}.\n"
+    }
+    :count(words) => {
+      opened = store.open_to_read(folder)
+      counting.answer(opened, opened.catalog.base, questions.parse(opened.catalog, words))
     }
     :report => report.overview(store.open_to_read(folder).catalog)
   }

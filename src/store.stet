@@ -5,10 +5,12 @@
 import bytes { Bytes }
 import io
 import ./catalog { Catalog, sealed, unsealed }
-import ./files { FileId, is_store_file }
+import ./files { FileId, PageFile, is_store_file }
+import ./pages { Code, PageAddress, is_intact, page_size }
 import ./problems { Damaged, Refused }
 
 const catalog_name = "catalog"
+const pages_per_read = 64
 
 // An open store. Commands that would change it wait until this is dropped.
 pub type Store { folder: io.Folder, lock: io.Lock, pub readonly catalog: Catalog }
@@ -93,4 +95,26 @@ pub fn Store.write_rows(self, id: FileId, pages: [u8]) {
   require id.kind == :rows
 
   @folder.save(id.name(), pages)
+}
+
+// Calls `visit` for each record of these files, with its codes for `columns`, and its count.
+pub fn Store.scan<E>(self, source: [PageFile], columns: [Int], visit: fn([Code], Size) fails E) {
+  for file in source {
+    positions = columns.map(column => file.columns.find(column) else panic("an unsuitable source"))
+    per_page = file.layout.records_per_page()
+    opened = @folder.open(file.id.name())
+    for first in 0..file.pages() by pages_per_read {
+      count = min(pages_per_read, file.pages() - first)
+      batch = opened.read_exact(first * page_size, count * page_size) else fail @damaged(file.id)
+      for number in first..first + count {
+        page = batch.chunk(number - first, page_size)
+        if not is_intact(page, PageAddress { file: file.id.number, number }) {
+          fail @damaged(file.id)
+        }
+
+        records = min(per_page, file.records - number * per_page)
+        file.layout.read_page(page, records, positions, visit)
+      }
+    }
+  }
 }

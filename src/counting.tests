@@ -1,0 +1,51 @@
+import server/scenarios { write_file }
+import ./helpers { expect_damage, expect_refusal, few_rows, flip_a_bit, header, run, with_store }
+
+test "rows are counted by columns, in the order that they're named" with scenarios {
+  with_store(() => {
+    run("load -", few_rows)
+    expect run("count") == "count\n5\n"
+    expect run("count department term")
+      == "department,term,count\nart,fall,1\nmath,fall,3\nmath,spring,1\n"
+  })
+}
+
+test "a row has to match some value of each filtered column" with scenarios {
+  with_store(() => {
+    run("load -", few_rows)
+    expect run("count term level=graduate") == "term,count\nfall,2\nspring,1\n"
+    expect run("count department=art residency=abroad department=math") == "count\n2\n"
+    expect run("count term term=spring") == "term,count\nspring,1\n"
+    expect run("count term=winter") == "count\n0\n"
+    expect run("count level term=winter") == "level,count\n"
+  })
+}
+
+test "an empty table has a total of 0" with scenarios {
+  with_store(() => {
+    expect run("count") == "count\n0\n" and run("count term") == "term,count\n"
+  })
+}
+
+test "values may be empty, or have commas and equals signs" with scenarios {
+  with_store(() => {
+    run("load -", "{header}fall,\"a,b\",x=y,\n")
+    expect run("count department level=x=y residency=") == "department,count\n\"a,b\",1\n"
+  })
+}
+
+test "a question has to name the table's columns" with scenarios {
+  with_store(() => {
+    expect_refusal("count age", "the table has no \"age\" column")
+    expect_refusal("count age=20", "the table has no \"age\" column")
+    expect_refusal("count term term", "the column \"term\" is named twice")
+  })
+}
+
+test "damaged rows are never counted" with scenarios {
+  with_store(() => {
+    run("load -", few_rows)
+    if each(true, false) { flip_a_bit("rows-1") } else { write_file("db/rows-1", "short") }
+    expect_damage("count term", "rows-1")
+  })
+}
