@@ -2,13 +2,19 @@
 import bytes { Bytes }
 import crc
 import ./files { FileId, FileKind, PageFile }
+import ./history { History }
 import ./pages { Pages, max_columns }
 import ./problems { Refused }
 
 // `values` lists the column's different values, in the order of their codes.
 pub data Column { name: Text, values: FileId? = none, value_count: Size = 0 }
 
-pub data Catalog { columns: List<Column>, base: List<PageFile> = [], next_file: Size = 1 }
+pub data Catalog {
+  columns: List<Column>,
+  base: List<PageFile> = [],
+  history: History = Map(),
+  next_file: Size = 1,
+}
 
 pub Catalog is Bytes { is_saved = true }
 

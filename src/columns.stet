@@ -4,3 +4,9 @@
 pub type Columns = List<Int>
 
 pub fn all(count: Size) -> Columns { List.filled_by(count, position => position) }
+
+pub fn of(positions: [Int]) -> Columns {
+  var columns = positions.sorted()
+  columns.dedup()
+  columns
+}

@@ -47,7 +47,10 @@ test "whatever fails, a load adds all of its rows or none" with scenarios {
   with_store(() => {
     run("load -", few_rows)
     write_file("more.csv", "{header}winter,law,graduate,local\n")
-    check_all_or_nothing("db load more.csv", reads: ["db report", "db count term department"])
+    check_all_or_nothing("db load more.csv", reads: [
+      "db report",
+      "db count term department --no-record",
+    ])
   })
 }
 

@@ -3,10 +3,9 @@ import cli
 import io
 import system
 import ./catalog { Catalog }
-import ./counting
-import ./loading
+import ./commands
+import ./history
 import ./problems { Damaged, Refused }
-import ./questions
 import ./report
 import ./store
 
@@ -18,31 +17,35 @@ data Options {
 
 type Command =
   | create(columns: List<Text>)  // make a store for a table with these columns
-  | load(file: cli.FileOrDash)   // add the rows of a CSV file, whose first line names its columns
-  | count(words: List<Text>)     // count rows by each COLUMN, where each COLUMN=VALUE holds
-  | report                       // show the summaries, and the questions that each serves
+  | load(file: cli.FileOrDash)  // add the rows of a CSV file, whose first line names its columns
+  | count(words: List<Text>, CountOptions)  // count by each COLUMN, where COLUMN=VALUE
+  | history(HistoryCommand)  // show or change the record of past questions
+  | report  // show the summaries, and the questions that each serves
+
+type HistoryCommand =
+  | show                       // list the questions, the commonest first
+  | add(file: cli.FileOrDash)  // add lines such as `40 term level=graduate`
+  | clear                      // forget every question
+
+data CountOptions {
+  no_record: Bool,  // leave this question out of the history
+}
 
 Options is cli.Cli { folder as "STORE", command as "COMMAND" }
 
-// Returns what to print. The store is closed by then, so a slow reader holds nobody up.
-fn run(folder: Path, command: Command) -> Text {
+fn run(folder: Path, command: Command) {
   match command {
-    :create(names) => {
-      store.create(folder, Catalog.new(names))
-      ""
-    }
-    :load(file) => {
-      var opened = store.open_to_edit(folder)
-      rows = loading.load(edit opened, io.reader_or_stdin(file.path()))
-      "Loaded {rows.with_noun("row")}.\n"
-    }
-    :count(words) => {
-      opened = store.open_to_read(folder)
-      counting.answer(opened, opened.catalog.base, questions.parse(opened.catalog, words))
-    }
-    :report => report.overview(store.open_to_read(folder).catalog)
+    :create(names) => store.create(folder, Catalog.new(names))
+    :load(file) => print(commands.load(folder, file.path()))
+    :count(words, options) => print(commands.count(folder, words, not options.no_record))
+    :history(:show) => print(history.as_log(store.read(folder)))
+    :history(:add(file)) => commands.add_history(folder, file.path())
+    :history(:clear) => commands.clear_history(folder)
+    :report => print(report.overview(store.read(folder)))
   }
 }
+
+fn print(text: Str) { io.with_stdout(add => add(text)) }
 
 fn report_error(exit_code: u8, message: Str) -> u8 {
   io.report(exit_code, "summaries: {system.unquoted_line(message)}")
@@ -50,7 +53,7 @@ fn report_error(exit_code: u8, message: Str) -> u8 {
 
 pub fn main() -> u8 {
   options = cli.read<Options>("summaries") catch e { return cli.report(e) }
-  output = run(options.folder.path(), options.command) catch e {
+  run(options.folder.path(), options.command) catch e {
     return match e {
       Refused(refused) => report_error(1, refused.message)
       Damaged(damaged) => report_error(3, "\"{damaged.file}\" is damaged")
@@ -58,6 +61,5 @@ pub fn main() -> u8 {
     }
   }
 
-  io.with_stdout(add => add(output)) catch e { return report_error(3, "output was lost: {e}") }
   0
 }

@@ -47,6 +47,11 @@ pub fn open_to_read(path: Path) -> Store {
   Store { folder, lock, catalog }
 }
 
+pub fn read(path: Path) -> Catalog {
+  store = open_to_read(path)
+  take store.catalog
+}
+
 pub fn open_to_edit(path: Path) -> Store {
   folder = io.Folder.open_to_edit(path)
   lock = folder.lock()
@@ -71,6 +76,13 @@ pub fn Store.commit(edit self, take catalog: Catalog) {
   @folder.save(catalog_name, sealed(bytes.encode(catalog)))
   @catalog = catalog
   @remove_leftovers()
+}
+
+// Commits a change to the catalog, unless it fails.
+pub fn Store.change<E>(edit self, change: fn(edit Catalog) fails E) {
+  var catalog = copy @catalog
+  change(edit catalog)
+  @commit(catalog)
 }
 
 fn Store.damaged(self, file: FileId) -> Damaged { Damaged { file: @folder.name_of(file.name()) } }
