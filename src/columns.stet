@@ -10,3 +10,6 @@ pub fn of(positions: [Int]) -> Columns {
   columns.dedup()
   columns
 }
+
+// Says whether a summary with the columns `held` can answer a question about those in `needed`.
+pub fn covers(held: [Int], needed: [Int]) -> Bool { needed.all(column => held.has(column)) }
