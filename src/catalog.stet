@@ -1,9 +1,11 @@
 // Everything that the store knows about its files. Saving the catalog is what commits a change.
 import bytes { Bytes }
 import crc
+import ./columns { Columns }
 import ./files { FileId, FileKind, PageFile }
 import ./history { History }
-import ./pages { Pages, max_columns }
+import ./pages { Layout, Pages, max_columns }
+import ./picking { Demand, Workload }
 import ./problems { Refused }
 
 // `values` lists the column's different values, in the order of their codes.
@@ -53,6 +55,18 @@ pub fn Catalog.names(self, columns: [Int]) -> List<Text> {
 pub fn Catalog.rows(self) -> Size { @base.sum(file => Int(file.records)) }
 
 pub fn Catalog.base_pages(self) -> Pages { @base.sum(file => Int(file.pages())) }
+
+pub fn Catalog.summary_layout(self, columns: Columns) -> Layout {
+  Layout.for_groups(columns.map(column => @columns[column].value_count), @rows())
+}
+
+// Merges the past questions that need the same columns.
+pub fn Catalog.workload(self) -> Workload {
+  var times = Map<Columns, Int>()
+  for shape, count in @history { times.get_or_insert(shape.needs(), 0) += count }
+  demands = times.map((columns, total) => Demand { columns, times: total })
+  Workload { demands, base_pages: @base_pages() }
+}
 
 pub fn Catalog.new_file(edit self, kind: FileKind) -> FileId {
   @next_file += 1

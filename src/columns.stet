@@ -11,5 +11,14 @@ pub fn of(positions: [Int]) -> Columns {
   columns
 }
 
+pub fn union(first: [Int], second: [Int]) -> Columns { of(first + second) }
+
 // Says whether a summary with the columns `held` can answer a question about those in `needed`.
 pub fn covers(held: [Int], needed: [Int]) -> Bool { needed.all(column => held.has(column)) }
+
+// Says where each of the `needed` columns is among those `held`.
+pub fn positions(held: [Int], needed: [Int]) -> List<Int> {
+  require covers(held, needed)
+
+  needed.map(column => held.find(column) else panic("every needed column is held"))
+}

@@ -5,6 +5,8 @@ import ./counting
 import ./history
 import ./loading
 import ./questions
+import ./report
+import ./sizing
 import ./store
 
 pub fn load(folder: Path, file: Path?) -> Text {
@@ -34,4 +36,9 @@ pub fn add_history(folder: Path, file: Path?) {
 pub fn clear_history(folder: Path) {
   var opened = store.open_to_edit(folder)
   opened.change((edit catalog) => catalog.history.clear())
+}
+
+pub fn sizes(folder: Path) -> Text {
+  opened = store.open_to_read(folder)
+  report.sizes(opened.catalog, sizing.candidates(opened, opened.catalog.base_pages()))
 }

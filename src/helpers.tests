@@ -1,4 +1,5 @@
 // Runs the real main on a simulated machine, with a store in the folder db.
+import random
 import server/scenarios { CommandResult, read_file_bytes, run_command, write_file }
 import ./main
 
@@ -45,3 +46,26 @@ pub const few_rows = """
   spring,math,graduate,abroad
   fall,math,graduate,local
   """
+
+// Rows with 12 terms, 40 departments, 3 levels and 5 residencies.
+pub fn campus_rows(count: Int, seed: Int = 1) -> List<List<Text>> {
+  var rng = random.new(seed)
+  List.filled_by(count, _ => [
+    "t{rng.below(12)}",
+    "d{rng.below(40)}",
+    "l{rng.below(3)}",
+    "r{rng.below(5)}",
+  ])
+}
+
+pub fn as_csv(rows: [List<Text>]) -> Text {
+  header + rows.map(row => row.join(",") + "\n").join("")
+}
+
+// Starts with a table of 8 pages.
+pub fn with_campus(scene: fn()) {
+  with_store(() => {
+    run("load -", as_csv(campus_rows(8000)))
+    scene()
+  })
+}

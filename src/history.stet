@@ -14,6 +14,8 @@ pub data Shape { by: Columns, filtered: Columns }
 
 pub type History = Map<Shape, Times>
 
+pub fn Shape.needs(self) -> Columns { columns.union(@by, @filtered) }
+
 // The shape as it would be typed, with a ? for each filter's values.
 pub fn Shape.words(self, catalog: Catalog) -> List<Text> {
   catalog.names(@by).map(name => shlex.quote(name))

@@ -20,6 +20,7 @@ type Command =
   | load(file: cli.FileOrDash)  // add the rows of a CSV file, whose first line names its columns
   | count(words: List<Text>, CountOptions)  // count by each COLUMN, where COLUMN=VALUE
   | history(HistoryCommand)  // show or change the record of past questions
+  | sizes  // estimate the size of each summary that could save some reading
   | report  // show the summaries, and the questions that each serves
 
 type HistoryCommand =
@@ -41,6 +42,7 @@ fn run(folder: Path, command: Command) {
     :history(:show) => print(history.as_log(store.read(folder)))
     :history(:add(file)) => commands.add_history(folder, file.path())
     :history(:clear) => commands.clear_history(folder)
+    :sizes => print(commands.sizes(folder))
     :report => print(report.overview(store.read(folder)))
   }
 }

@@ -1,6 +1,5 @@
 // Chooses the summaries to keep, by repeatedly taking the one that saves the most reading per page.
 import ./columns { Columns, covers }
-import ./history { Times }
 import ./pages { Pages }
 
 pub type SummaryPages = Pages where it > 0
@@ -9,7 +8,7 @@ pub type SummaryPages = Pages where it > 0
 pub data Outline { columns: Columns, pages: SummaryPages }
 
 // Questions that need these columns were asked this many times.
-pub data Demand { columns: Columns, times: Times }
+pub data Demand { columns: Columns, times: Int where it >= 0 }
 
 pub data Workload { demands: List<Demand>, base_pages: Pages }
 

@@ -1,5 +1,5 @@
 fn picked(
-  demands: [(Columns, Times)],
+  demands: [(Columns, Size)],
   candidates: [(Columns, SummaryPages)],
   allowance: Pages,
 ) -> List<(Columns, i128)> {
@@ -23,7 +23,7 @@ test "a smaller summary is credited only with the difference" {
 }
 
 test "saving per page decides, and a summary that doesn't fit is passed over" {
-  demands: List<(Columns, Times)> = [([0], 100), ([1], 10), ([2], 1)]
+  demands: List<(Columns, Size)> = [([0], 100), ([1], 10), ([2], 1)]
   expect picked(demands, [([0], 50), ([1], 1), ([2], 10)], 50) == [([1], 990), ([2], 90)]
   expect picked(demands, [([0], 50), ([1], 1), ([2], 10)], 51) == [([1], 990), ([0], 5000)]
 }

@@ -5,6 +5,7 @@
 import bytes { Bytes }
 import io
 import ./catalog { Catalog, sealed, unsealed }
+import ./columns
 import ./files { FileId, PageFile, is_store_file }
 import ./pages { Code, PageAddress, is_intact, page_size }
 import ./problems { Damaged, Refused }
@@ -109,10 +110,11 @@ pub fn Store.write_rows(self, id: FileId, pages: [u8]) {
   @folder.save(id.name(), pages)
 }
 
-// Calls `visit` for each record of these files, with its codes for `columns`, and its count.
-pub fn Store.scan<E>(self, source: [PageFile], columns: [Int], visit: fn([Code], Size) fails E) {
+// Calls `visit` for each record of these files, with its codes for the `needed` columns, and its
+// count.
+pub fn Store.scan<E>(self, source: [PageFile], needed: [Int], visit: fn([Code], Size) fails E) {
   for file in source {
-    positions = columns.map(column => file.columns.find(column) else panic("an unsuitable source"))
+    positions = columns.positions(file.columns, needed)
     per_page = file.layout.records_per_page()
     opened = @folder.open(file.id.name())
     for first in 0..file.pages() by pages_per_read {

@@ -1,0 +1,84 @@
+// Finds the summaries that could be worth keeping, and estimates their sizes.
+import splitmix
+import ./columns { Columns }
+import ./pages { Code, Pages }
+import ./picking { Outline }
+import ./sketch { Sketch }
+import ./store { Store }
+
+// These two bound the memory that sizing takes.
+const sketches_per_scan = 256
+const cells_per_batch = 1 << 20
+
+// Estimates the groups of one summary. `positions` says where its columns are in a scanned row.
+type Counter { positions: List<Int>, sketch: Sketch }
+
+// A row's hash for any set of columns is made from the sum of its cells' hashes.
+fn cell_hash(column: Int, code: Code) -> u64 { splitmix.mix((u64(column + 1) << 32) | code) }
+
+fn Counter.add_rows(edit self, cells: [u64], width: Int) {
+  for row in cells.chunks(width) {
+    var sum: u64 = 0
+    for position in @positions { sum = sum +% row[position] }
+    @sketch.add(splitmix.mix(sum))
+  }
+}
+
+fn estimate_groups(store: Store, sets: [Columns]) -> List<Size> {
+  // Column 0 is always scanned, so that a row has at least one cell.
+  scanned = columns.union([0], sets.flatten())
+  var counters =
+    sets.map(set => Counter { positions: columns.positions(scanned, set), sketch: Sketch.new() })
+  var cells = List<u64>()
+  store.scan(store.catalog.base, scanned, (codes, _) => {
+    for at, code in codes { cells.push(cell_hash(scanned[at], code)) }
+    if cells.size >= cells_per_batch { add_batch(edit counters, edit cells, scanned.size) }
+  })
+
+  add_batch(edit counters, edit cells, scanned.size)
+
+  // A summary has at least one group, and no more than the table has rows.
+  counters.map(counter => Size(counter.sketch.estimate().clamp(1, store.catalog.rows())))
+}
+
+fn add_batch(edit counters: [Counter], edit cells: List<u64>, width: Int) {
+  counters.parallel_each((_, edit counter) => counter.add_rows(cells, width))
+  cells.clear()
+}
+
+fn estimate(store: Store, sets: [Columns]) -> List<Outline> {
+  var outlines = List<Outline>()
+  for part in sets.chunks(sketches_per_scan) {
+    for at, groups in estimate_groups(store, part) {
+      pages = store.catalog.summary_layout(part[at]).pages_for(groups)
+      outlines.push(Outline { columns: part[at], pages })
+    }
+  }
+
+  outlines
+}
+
+// Returns the summaries of at most `max_pages` that are smaller than the base table, and whose
+// columns are exactly what some past questions need between them. Any other summary serves the same
+// questions as one of these, and is no smaller.
+pub fn candidates(store: Store, max_pages: Pages) -> List<Outline> {
+  largest = min(max_pages, store.catalog.base_pages() - 1)
+  if largest < 1 { return [] }
+
+  needs = store.catalog.workload().demands.map(demand => demand.columns)
+  var found = List<Outline>(), seen = Set.of(needs), unsized = copy needs
+  while not unsized.is_empty() {
+    // Adding columns never shrinks a summary, so one that's too large isn't widened.
+    small = estimate(store, unsized.take()).filter(outline => outline.pages <= largest)
+    for outline in small {
+      for need in needs {
+        wider = columns.union(outline.columns, need)
+        if seen.add(wider) { unsized.push(wider) }
+      }
+    }
+
+    found.append(small)
+  }
+
+  found.sorted_by(outline => (outline.columns.size, outline.columns[..]))
+}
