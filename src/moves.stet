@@ -1,0 +1,81 @@
+// Plans the move from the summaries that are on disk to those that were picked.
+//
+// The next step is worked out afresh from what's on disk, so a move can stop and resume anywhere.
+import ./columns { Columns, covers }
+import ./pages { Pages }
+import ./picking { Outline }
+
+// What's on disk. Only one summary is built at a time.
+pub data Holdings { finished: List<Outline> = [], half_built: Columns? = none }
+
+// A build starts its summary, or carries on with it. It never goes past the outline's pages.
+pub type Step = build(Outline) | drop(Columns)
+
+// Returns the position of the smallest summary that has all of the `needed` columns.
+pub fn smallest_suitable(finished: [Outline], needed: [Int]) -> Int? {
+  var best: Int? = none
+  for at, summary in finished {
+    if not covers(summary.columns, needed) { continue }
+    if best is not some(leader) or summary.pages < finished[leader].pages { best = at }
+  }
+
+  best
+}
+
+fn includes(summaries: [Outline], columns: Columns) -> Bool {
+  summaries.any(summary => summary.columns == columns)
+}
+
+// The widest summary comes first, so that narrower ones can be built from it.
+fn next_build(half_built: Columns?, unbuilt: [Outline]) -> Outline? {
+  unbuilt.first_where(target => half_built == target.columns)
+    else unbuilt.max_by(target => target.columns.size)
+}
+
+// Chooses the largest, but spares those that a build would read for as long as there are others.
+fn next_drop(finished: [Outline], unwanted: [Outline], unbuilt: [Outline]) -> Outline? {
+  sources = unbuilt.filter_map(target => smallest_suitable(finished, target.columns))
+  unwanted.min_by(summary => (sources.any(at => finished[at] == summary), -summary.pages))
+}
+
+// Returns none once the move is over. An unwanted summary stays until its room is needed, since it
+// still answers questions and feeds builds.
+pub fn next_step(held: Holdings, targets: [Outline], allowance: Pages) -> Step? {
+  if held.half_built is some(columns) and not includes(targets, columns) { return :drop(columns) }
+
+  unbuilt = targets.filter(target => not includes(held.finished, target.columns))
+  room = allowance - held.finished.sum(summary => Int(summary.pages))
+  if next_build(held.half_built, unbuilt) is some(target) and target.pages <= room {
+    return :build(target)
+  }
+
+  unwanted = held.finished.filter(summary => not includes(targets, summary.columns))
+  if next_drop(held.finished, unwanted, unbuilt) is some(summary) { return :drop(summary.columns) }
+  if not unbuilt.is_empty() { panic("the targets fit in the allowance") }
+  none
+}
+
+// A step that's still to come. A build reads `source`, or the base table if that's none.
+pub data Forecast { step: Step, source: Columns? = none }
+
+// Returns the rest of the move, as it will go if the estimates are right.
+pub fn forecast(take held: Holdings, targets: [Outline], allowance: Pages) -> List<Forecast> {
+  var steps = List<Forecast>()
+  while next_step(held, targets, allowance) is some(step) {
+    match step {
+      :build(target) => {
+        source = smallest_suitable(held.finished, target.columns)
+        steps.push(Forecast { step, source: source.map(at => held.finished[at].columns) })
+        held.finished.push(target)
+        held.half_built = none
+      }
+      :drop(columns) => {
+        steps.push(Forecast { step })
+        held.finished.retain(summary => summary.columns != columns)
+        if held.half_built == columns { held.half_built = none }
+      }
+    }
+  }
+
+  steps
+}
