@@ -4,9 +4,12 @@ import crc
 import ./columns { Columns }
 import ./files { FileId, FileKind, PageFile }
 import ./history { History }
+import ./moves { Forecast, Step }
 import ./pages { Layout, Pages, max_columns }
 import ./picking { Demand, Workload }
+import ./planning { Plan }
 import ./problems { Refused }
+import ./shelf { Shelf }
 
 // `values` lists the column's different values, in the order of their codes.
 pub data Column { name: Text, values: FileId? = none, value_count: Size = 0 }
@@ -15,6 +18,8 @@ pub data Catalog {
   columns: List<Column>,
   base: List<PageFile> = [],
   history: History = Map(),
+  shelf: Shelf = Shelf.new(),
+  plan: Plan? = none,
   next_file: Size = 1,
 }
 
@@ -66,6 +71,20 @@ pub fn Catalog.workload(self) -> Workload {
   for shape, count in @history { times.get_or_insert(shape.needs(), 0) += count }
   demands = times.map((columns, total) => Demand { columns, times: total })
   Workload { demands, base_pages: @base_pages() }
+}
+
+pub fn Catalog.next_step(self) -> Step? {
+  plan = try @plan
+  moves.next_step(@shelf.holdings(), plan.targets, @shelf.allowance)
+}
+
+pub fn Catalog.steps_to_come(self) -> List<Forecast> {
+  plan = @plan else return []
+  moves.forecast(@shelf.holdings(), plan.targets, @shelf.allowance)
+}
+
+pub fn Catalog.close_finished_plan(edit self) {
+  if @next_step() is none { @plan = none }
 }
 
 pub fn Catalog.new_file(edit self, kind: FileKind) -> FileId {

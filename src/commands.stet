@@ -1,9 +1,13 @@
 // Each command opens the store, and returns what to print. The store is closed by then, so a slow
 // reader of the output holds nobody up.
 import io
+import settings
 import ./counting
 import ./history
 import ./loading
+import ./pages { page_size }
+import ./planning
+import ./problems { Refused }
 import ./questions
 import ./report
 import ./sizing
@@ -41,4 +45,19 @@ pub fn clear_history(folder: Path) {
 pub fn sizes(folder: Path) -> Text {
   opened = store.open_to_read(folder)
   report.sizes(opened.catalog, sizing.candidates(opened, opened.catalog.base_pages()))
+}
+
+pub fn allow(folder: Path, size: Str) -> Text {
+  bytes = settings.SizeBase.binary.parse_size(size)
+    else fail Refused { message: "\"{size}\" isn't a size, such as 500K or 2G" }
+  allowance = bytes / page_size
+  var opened = store.open_to_edit(folder)
+  planning.set_allowance(edit opened, allowance)
+  "The allowance is {allowance.with_noun("page")} of {page_size.with_commas()} bytes.\n"
+}
+
+pub fn plan(folder: Path) -> Text {
+  var opened = store.open_to_edit(folder)
+  picks = planning.make_plan(edit opened)
+  report.plan(opened.catalog, picks)
 }

@@ -69,3 +69,10 @@ pub fn with_campus(scene: fn()) {
     scene()
   })
 }
+
+pub const campus_log = """
+  30 department level
+  20 department residency=r1
+  20 term residency
+  10 term department level=l0
+  """

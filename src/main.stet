@@ -21,6 +21,8 @@ type Command =
   | count(words: List<Text>, CountOptions)  // count by each COLUMN, where COLUMN=VALUE
   | history(HistoryCommand)  // show or change the record of past questions
   | sizes  // estimate the size of each summary that could save some reading
+  | allow(size: Text)  // set the disk allowance for summaries, such as 500K or 2G
+  | plan  // pick the summaries to keep, and plan the move to them
   | report  // show the summaries, and the questions that each serves
 
 type HistoryCommand =
@@ -43,6 +45,8 @@ fn run(folder: Path, command: Command) {
     :history(:add(file)) => commands.add_history(folder, file.path())
     :history(:clear) => commands.clear_history(folder)
     :sizes => print(commands.sizes(folder))
+    :allow(size) => print(commands.allow(folder, size))
+    :plan => print(commands.plan(folder))
     :report => print(report.overview(store.read(folder)))
   }
 }

@@ -2,7 +2,7 @@
 import unicode
 import ./catalog { Catalog }
 import ./columns { Columns }
-import ./picking { Outline }
+import ./picking { Outline, Pick }
 
 pub fn overview(catalog: Catalog) -> Text {
   names = catalog.columns.map(column => column.name).join(", ")
@@ -20,4 +20,47 @@ pub fn sizes(catalog: Catalog, candidates: [Outline]) -> Text {
   }
 
   unicode.format_table(rows, [:left, :right])
+}
+
+fn source_label(catalog: Catalog, source: Columns?) -> Text {
+  if source is some(columns) { label(catalog, columns) } else { "the base table" }
+}
+
+fn steps_to_come(catalog: Catalog) -> Text {
+  var text = ""
+  for index, next in catalog.steps_to_come() {
+    if index == 0 { text.add("\nSteps to come:\n") }
+    action = match next.step {
+      :build(target) =>
+        "build {label(catalog, target.columns)} from {source_label(catalog, next.source)}"
+      :drop(columns) => "drop {label(catalog, columns)}"
+    }
+
+    text.add("  {index + 1}. {action}\n")
+  }
+
+  text
+}
+
+fn pick_table(catalog: Catalog, picks: [Pick]) -> Text {
+  if picks.is_empty() {
+    return "No summary that would save any reading fits in the allowance.\n"
+  }
+
+  var rows: List<List<Text>> = [["Pick", "Summary", "Pages", "Page reads saved", "Per page"]]
+  for index, pick in picks {
+    rows.push([
+      "{index + 1}",
+      label(catalog, pick.summary.columns),
+      pick.summary.pages.with_commas(),
+      pick.benefit.text().with_commas(),
+      (F64(pick.benefit) / F64(pick.summary.pages)).to_fixed(1).with_commas(),
+    ])
+  }
+
+  unicode.format_table(rows, [:right, :left, :right, :right, :right])
+}
+
+pub fn plan(catalog: Catalog, picks: [Pick]) -> Text {
+  pick_table(catalog, picks) + steps_to_come(catalog)
 }

@@ -1,0 +1,43 @@
+// The summaries that are on disk, and the allowance that they share.
+import bytes { Bytes }
+import ./files { PageFile }
+import ./moves { Holdings }
+import ./pages { Code, Pages }
+import ./picking { Outline, SummaryPages }
+
+// A summary's file has a record for each group, in the order of the groups' codes.
+pub data Summary { file: PageFile, pages: SummaryPages }
+
+pub fn Summary.outline(self) -> Outline { Outline { columns: @file.columns, pages: @pages } }
+
+// A summary that has its groups up to `last_group`, and whose last page is full.
+pub data HalfBuilt { summary: Summary, last_group: List<Code> }
+
+pub type Shelf {
+  pub readonly allowance: Pages = 0,
+  pub readonly finished: List<Summary> = [],
+  pub readonly half_built: HalfBuilt? = none,
+}
+  // Finished and half-built summaries together never exceed the allowance.
+  claim @finished.sum(summary => summary.pages) + (@half_built?.summary.pages else 0) <= @allowance
+
+pub Shelf is Bytes
+
+pub fn Shelf.new() -> Shelf { Shelf {} }
+
+pub fn Shelf.finished_pages(self) -> Int { @finished.sum(summary => Int(summary.pages)) }
+
+pub fn Shelf.used_pages(self) -> Int { @finished_pages() + (@half_built?.summary.pages else 0) }
+
+pub fn Shelf.holdings(self) -> Holdings {
+  Holdings {
+    finished: @finished.map(summary => summary.outline()),
+    half_built: @half_built?.summary.file.columns,
+  }
+}
+
+pub fn Shelf.set_allowance(edit self, allowance: Pages) {
+  require @used_pages() <= allowance
+
+  @allowance = allowance
+}
