@@ -73,6 +73,25 @@ pub fn Catalog.workload(self) -> Workload {
   Workload { demands, base_pages: @base_pages() }
 }
 
+// The files to read. `summary` is none if they're the base table's.
+pub data Source { files: List<PageFile>, summary: Columns? = none }
+
+pub fn Catalog.base_source(self) -> Source { Source { files: @base } }
+
+// Returns the smallest finished summary that has the `needed` columns, or else the base table.
+pub fn Catalog.source_for(self, needed: [Int]) -> Source {
+  at = moves.smallest_suitable(@shelf.holdings().finished, needed) else return @base_source()
+  file = @shelf.finished[at].file
+  Source { files: [file], summary: file.columns }
+}
+
+// New rows leave every summary out of date, along with the sizes that the plan rests on.
+pub fn Catalog.add_rows(edit self, take file: PageFile) {
+  @base.push(file)
+  @shelf.clear()
+  @plan = none
+}
+
 pub fn Catalog.next_step(self) -> Step? {
   plan = try @plan
   moves.next_step(@shelf.holdings(), plan.targets, @shelf.allowance)
@@ -92,8 +111,15 @@ pub fn Catalog.new_file(edit self, kind: FileKind) -> FileId {
   FileId { kind, number: @next_file - 1 }
 }
 
+pub fn Catalog.new_summary_file(edit self, columns: Columns) -> PageFile {
+  id = @new_file(:summary)
+  PageFile { id, columns, layout: @summary_layout(columns), records: 0 }
+}
+
 pub fn Catalog.files(self) -> List<FileId> {
-  @columns.filter_map(column => column.values) + @base.map(file => file.id)
+  @columns.filter_map(column => column.values)
+    + @base.map(file => file.id)
+    + @shelf.all().map(summary => summary.file.id)
 }
 
 // Adds a checksum to the contents of a file that's written whole.

@@ -2,10 +2,12 @@
 // reader of the output holds nobody up.
 import io
 import settings
+import ./building
 import ./counting
 import ./history
 import ./loading
 import ./pages { page_size }
+import ./picking { SummaryPages }
 import ./planning
 import ./problems { Refused }
 import ./questions
@@ -15,8 +17,14 @@ import ./store
 
 pub fn load(folder: Path, file: Path?) -> Text {
   var opened = store.open_to_edit(folder)
+  had_summaries = opened.catalog.shelf.used_pages() > 0
   rows = loading.load(edit opened, io.reader_or_stdin(file))
-  "Loaded {rows.with_noun("row")}.\n"
+  var text = "Loaded {rows.with_noun("row")}.\n"
+  if had_summaries and rows > 0 {
+    text.add("The summaries were out of date, so they were dropped. Run `plan` again.\n")
+  }
+
+  text
 }
 
 pub fn count(folder: Path, words: [Text], is_recorded: Bool) -> Text {
@@ -60,4 +68,25 @@ pub fn plan(folder: Path) -> Text {
   var opened = store.open_to_edit(folder)
   picks = planning.make_plan(edit opened)
   report.plan(opened.catalog, picks)
+}
+
+// Passes each step's line to `tell` as soon as that step is durable.
+pub fn apply<E>(
+  folder: Path,
+  max_steps: Int?,
+  step_pages: SummaryPages,
+  tell: fn(Str) fails E,
+) -> Text {
+  var opened = store.open_to_edit(folder), steps = 0
+  if opened.catalog.plan is none { return "There's no move to make. `plan` starts one.\n" }
+  while max_steps != steps and building.take_step(edit opened, step_pages) is some(progress) {
+    tell(report.progress(opened.catalog, progress))
+    steps += 1
+  }
+
+  if opened.catalog.plan is none {
+    "The move is over.\n"
+  } else {
+    "The move isn't over. Run `apply` to carry on.\n"
+  }
 }

@@ -1,6 +1,6 @@
 // Runs the real main on a simulated machine, with a store in the folder db.
 import random
-import server/scenarios { CommandResult, read_file_bytes, run_command, write_file }
+import server/scenarios { CommandResult, main_host, read_file_bytes, run_command, write_file }
 import ./main
 
 pub fn with_machine(scene: fn()) { scenarios.run(main.main, autostart: false, scene) }
@@ -76,3 +76,16 @@ pub const campus_log = """
   20 term residency
   10 term department level=l0
   """
+
+// Measures the files themselves, whatever the catalog says.
+pub fn summary_pages_on_disk() -> Int {
+  main_host().edit_disk((edit disk) => {
+    disk.files
+      .map((name, contents) => if name.contains("summary-") {
+        contents.size.ceil_div(4096)
+      } else {
+        0
+      })
+      .sum()
+  })
+}

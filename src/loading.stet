@@ -42,7 +42,7 @@ fn Load.write_rows(edit self, store: Store) {
   store.write_rows(id, writer.finish())
 
   records = @unwritten.size / width
-  @catalog.base.push(PageFile { id, columns: columns.all(width), layout, records })
+  @catalog.add_rows(PageFile { id, columns: columns.all(width), layout, records })
   @unwritten.clear()
 }
 

@@ -5,6 +5,7 @@ import system
 import ./catalog { Catalog }
 import ./commands
 import ./history
+import ./picking { SummaryPages }
 import ./problems { Damaged, Refused }
 import ./report
 import ./store
@@ -23,6 +24,7 @@ type Command =
   | sizes  // estimate the size of each summary that could save some reading
   | allow(size: Text)  // set the disk allowance for summaries, such as 500K or 2G
   | plan  // pick the summaries to keep, and plan the move to them
+  | apply(ApplyOptions)  // build and drop summaries as planned, from where the move last stopped
   | report  // show the summaries, and the questions that each serves
 
 type HistoryCommand =
@@ -33,6 +35,13 @@ type HistoryCommand =
 data CountOptions {
   no_record: Bool,  // leave this question out of the history
 }
+
+data ApplyOptions {
+  steps: Steps?,                    // stop after this many steps
+  step_pages: SummaryPages = 1024,  // the most pages that a step writes
+}
+
+type Steps = Int where it >= 1
 
 Options is cli.Cli { folder as "STORE", command as "COMMAND" }
 
@@ -47,6 +56,8 @@ fn run(folder: Path, command: Command) {
     :sizes => print(commands.sizes(folder))
     :allow(size) => print(commands.allow(folder, size))
     :plan => print(commands.plan(folder))
+    :apply(options) =>
+      print(commands.apply(folder, options.steps, options.step_pages, line => print(line)))
     :report => print(report.overview(store.read(folder)))
   }
 }

@@ -1,5 +1,6 @@
 // The text that the commands print for people.
 import unicode
+import ./building { Progress }
 import ./catalog { Catalog }
 import ./columns { Columns }
 import ./picking { Outline, Pick }
@@ -63,4 +64,18 @@ fn pick_table(catalog: Catalog, picks: [Pick]) -> Text {
 
 pub fn plan(catalog: Catalog, picks: [Pick]) -> Text {
   pick_table(catalog, picks) + steps_to_come(catalog)
+}
+
+pub fn progress(catalog: Catalog, progress: Progress) -> Text {
+  match progress {
+    :wrote(target, pages, source) => {
+      share = "{pages.with_commas()} of about {target.pages.with_noun("page")}"
+      "Wrote {share} of {label(catalog, target.columns)}, from {source_label(catalog, source)}.\n"
+    }
+    :finished(summary, source) => {
+      size = summary.pages.with_noun("page")
+      "Built {label(catalog, summary.columns)} from {source_label(catalog, source)}: {size}.\n"
+    }
+    :dropped(columns) => "Dropped {label(catalog, columns)}.\n"
+  }
 }

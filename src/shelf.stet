@@ -1,5 +1,6 @@
 // The summaries that are on disk, and the allowance that they share.
 import bytes { Bytes }
+import ./columns { Columns }
 import ./files { PageFile }
 import ./moves { Holdings }
 import ./pages { Code, Pages }
@@ -29,6 +30,11 @@ pub fn Shelf.finished_pages(self) -> Int { @finished.sum(summary => Int(summary.
 
 pub fn Shelf.used_pages(self) -> Int { @finished_pages() + (@half_built?.summary.pages else 0) }
 
+// Returns the finished summaries and the half-built one.
+pub fn Shelf.all(self) -> List<Summary> {
+  if @half_built is some(half) { @finished + [half.summary] } else { @finished }
+}
+
 pub fn Shelf.holdings(self) -> Holdings {
   Holdings {
     finished: @finished.map(summary => summary.outline()),
@@ -41,3 +47,25 @@ pub fn Shelf.set_allowance(edit self, allowance: Pages) {
 
   @allowance = allowance
 }
+
+// Records a build's progress, in place of what was half-built.
+pub fn Shelf.pause(edit self, take summary: Summary, take last_group: List<Code>) {
+  require @finished_pages() + summary.pages <= @allowance
+
+  @half_built = HalfBuilt { summary, last_group }
+}
+
+// Records the end of a build, in place of what was half-built.
+pub fn Shelf.finish(edit self, take summary: Summary) {
+  require @finished_pages() + summary.pages <= @allowance
+
+  @half_built = none
+  @finished.push(summary)
+}
+
+pub fn Shelf.remove(edit self, columns: Columns) {
+  @finished.retain(summary => summary.file.columns != columns)
+  if @half_built?.summary.file.columns == columns { @half_built = none }
+}
+
+pub fn Shelf.clear(edit self) { self = Shelf { allowance: @allowance } }

@@ -9,6 +9,7 @@ import ./columns
 import ./files { FileId, PageFile, is_store_file }
 import ./pages { Code, PageAddress, is_intact, page_size }
 import ./problems { Damaged, Refused }
+import ./shelf { Summary }
 
 const catalog_name = "catalog"
 const pages_per_read = 64
@@ -108,6 +109,21 @@ pub fn Store.write_rows(self, id: FileId, pages: [u8]) {
   require id.kind == :rows
 
   @folder.save(id.name(), pages)
+}
+
+// Writes the last pages of a summary's file, and commits the catalog that has that summary. The
+// file ends exactly where the catalog's shelf says, so it's within the allowance.
+//
+// An interrupted step may have left some of these pages. Writing them again does no harm.
+pub fn Store.commit_summary_pages(edit self, take catalog: Catalog, summary: Summary, pages: [u8]) {
+  require catalog.shelf.all().has(summary), pages.size <= summary.pages * page_size
+
+  start = summary.pages * page_size - pages.size
+  file = @folder.open_to_write(summary.file.id.name(), create: start == 0)
+  if file.size() < start { fail @damaged(summary.file.id) }
+  file.write_at(start, pages)
+  file.sync()
+  @commit(catalog)
 }
 
 // Calls `visit` for each record of these files, with its codes for the `needed` columns, and its

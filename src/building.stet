@@ -1,0 +1,87 @@
+// Carries out the plan, one durable step at a time.
+import ./columns { Columns }
+import ./files { PageFile }
+import ./pages { PageAddress, PageWriter }
+import ./picking { Outline, SummaryPages }
+import ./problems { Refused }
+import ./shelf { Summary }
+import ./store { Store }
+import ./window { Batch, Key, Window }
+
+// What a step did. A `source` of none is the base table.
+pub type Progress =
+  | wrote(target: Outline, pages_so_far: Int, source: Columns?)
+  | finished(summary: Outline, source: Columns?)
+  | dropped(Columns)
+
+// Returns the first `limit` groups that follow `after`.
+fn next_groups(
+  store: Store,
+  source: [PageFile],
+  columns: Columns,
+  after: Key?,
+  limit: Int,
+) -> Batch {
+  var window = Window.new(after, limit)
+  store.scan(source, columns, (key, count) => window.add(key, count))
+  window.finish()
+}
+
+// Returns the pages that come next in a file, which has to end with a full page.
+fn encode(file: PageFile, batch: Batch) -> List<u8> {
+  require file.records % file.layout.records_per_page() == 0
+
+  var writer =
+    PageWriter.new(file.layout, PageAddress { file: file.id.number, number: file.pages() })
+  for group in batch.groups { writer.add(group.key, group.count) }
+  writer.finish()
+}
+
+fn build_step(edit store: Store, target: Outline, step_pages: SummaryPages) -> Progress {
+  var catalog = copy store.catalog
+  resumed = store.catalog.shelf.half_built
+  var file = if resumed is some(half) {
+    half.summary.file
+  } else {
+    catalog.new_summary_file(target.columns)
+  }
+
+  // The groups are the same from any source, so a build can resume from a different one.
+  source = store.catalog.source_for(target.columns)
+  limit = step_pages * file.layout.records_per_page()
+  batch = next_groups(store, source.files, target.columns, resumed?.last_group, limit)
+  new_pages = encode(file, batch)
+  file.records += batch.groups.size
+  if file.pages() > target.pages { fail Refused { message: "a summary outgrew its estimate" } }
+
+  summary = Summary { file, pages: file.pages() }
+  last_group = batch.groups.last() else panic("a build has groups left")
+  if batch.has_more {
+    catalog.shelf.pause(summary, last_group.key)
+  } else {
+    catalog.shelf.finish(summary)
+  }
+
+  catalog.close_finished_plan()
+  store.commit_summary_pages(catalog, summary, new_pages)
+  if batch.has_more {
+    :wrote(target, summary.pages, source.summary)
+  } else {
+    :finished(summary.outline(), source.summary)
+  }
+}
+
+// Takes the plan's next step, which writes at most `step_pages`. Returns none if there's no plan.
+pub fn take_step(edit store: Store, step_pages: SummaryPages) -> Progress? {
+  match try store.catalog.next_step() {
+    :build(target) => build_step(edit store, target, step_pages)
+    :drop(columns) => {
+      store.change((edit catalog) => {
+        catalog.shelf.remove(columns)
+        catalog.close_finished_plan()
+      })
+
+      :dropped(columns)
+    }
+  }
+}

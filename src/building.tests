@@ -1,0 +1,61 @@
+import server/scenarios
+import ./helpers { campus_log, expect_refusal, header, run, summary_pages_on_disk, with_campus }
+
+fn with_plan(scene: fn()) {
+  with_campus(() => {
+    run("history add -", campus_log + "\n1 term")
+    run("allow 16K")
+    run("plan")
+    scene()
+  })
+}
+
+test "a move can stop after any step, and resume" with scenarios {
+  with_plan(() => {
+    expect run("apply --steps 2 --step-pages 1") == """
+      Built (department, level, residency) from the base table: 1 page.
+      Wrote 1 of about 2 pages of (term, department, level), from the base table.
+      The move isn't over. Run `apply` to carry on.
+
+      """
+    expect summary_pages_on_disk() == 2
+    expect run("apply") == """
+      Built (term, department, level) from the base table: 2 pages.
+      Built (term, residency) from the base table: 1 page.
+      The move is over.
+
+      """
+    expect summary_pages_on_disk() == 4
+    expect run("apply") == "There's no move to make. `plan` starts one.\n"
+  })
+}
+
+test "a new plan builds from the old summaries, and then drops them" with scenarios {
+  with_plan(() => {
+    run("apply")
+    run("history clear")
+    run("history add -", "5 term level")
+    run("allow 20K")
+    run("plan")
+    expect run("apply") == """
+      Built (term, level) from (term, department, level): 1 page.
+      Dropped (term, department, level).
+      Dropped (department, level, residency).
+      Dropped (term, residency).
+      The move is over.
+
+      """
+    expect summary_pages_on_disk() == 1
+  })
+}
+
+test "loading rows drops every summary and the plan" with scenarios {
+  with_plan(() => {
+    run("apply --steps 2 --step-pages 1")
+    expect run("load -", header) == "Loaded 0 rows.\n" and summary_pages_on_disk() == 2
+    expect run("load -", "{header}t1,d1,l1,r1\n")
+      == "Loaded 1 row.\nThe summaries were out of date, so they were dropped. Run `plan` again.\n"
+    expect summary_pages_on_disk() == 0
+    expect run("apply") == "There's no move to make. `plan` starts one.\n"
+  })
+}
