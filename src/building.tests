@@ -1,14 +1,5 @@
 import server/scenarios
-import ./helpers { campus_log, expect_refusal, header, run, summary_pages_on_disk, with_campus }
-
-fn with_plan(scene: fn()) {
-  with_campus(() => {
-    run("history add -", campus_log + "\n1 term")
-    run("allow 16K")
-    run("plan")
-    scene()
-  })
-}
+import ./helpers { header, run, summary_pages_on_disk, with_plan }
 
 test "a move can stop after any step, and resume" with scenarios {
   with_plan(() => {

@@ -1,5 +1,6 @@
 // Each command opens the store, and returns what to print. The store is closed by then, so a slow
 // reader of the output holds nobody up.
+import cli
 import io
 import settings
 import ./building
@@ -27,11 +28,31 @@ pub fn load(folder: Path, file: Path?) -> Text {
   text
 }
 
-pub fn count(folder: Path, words: [Text], is_recorded: Bool) -> Text {
-  var opened = if is_recorded { store.open_to_edit(folder) } else { store.open_to_read(folder) }
+pub data CountOptions {
+  base: Bool,       // read the base table, even if a summary would do
+  explain: Bool,    // say on standard error what was read
+  no_record: Bool,  // leave this question out of the history
+}
+
+pub CountOptions is cli.Cli
+
+pub fn count(folder: Path, words: [Text], options: CountOptions) -> Text {
+  var opened = if options.no_record {
+    store.open_to_read(folder)
+  } else {
+    store.open_to_edit(folder)
+  }
+
   question = questions.parse(opened.catalog, words)
-  answer = counting.answer(opened, opened.catalog.base, question)
-  if is_recorded {
+  source = if options.base {
+    opened.catalog.base_source()
+  } else {
+    opened.catalog.source_for(question.columns())
+  }
+
+  answer = counting.answer(opened, source.files, question)
+  if options.explain { io.print_error(report.explanation(opened.catalog, source)) }
+  if not options.no_record {
     opened.change((edit catalog) => history.record(edit catalog.history, question, 1))
   }
 

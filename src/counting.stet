@@ -18,7 +18,7 @@ fn count_groups(store: Store, source: [PageFile], question: Question) -> Map<Lis
 
   // A total is given even if no row matches.
   if key_size == 0 { counts.put([], 0) }
-  store.scan(source, question.by + question.filtered_columns(), (codes, count) => {
+  store.scan(source, question.columns(), (codes, count) => {
     if kept.size.all_below(at => kept[at][codes[key_size + at]]) {
       counts.get_or_insert(codes[..key_size], 0) += count
     }

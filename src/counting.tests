@@ -1,5 +1,7 @@
-import server/scenarios { write_file }
-import ./helpers { expect_damage, expect_refusal, few_rows, flip_a_bit, header, run, with_store }
+import server/scenarios { run_command, write_file }
+import ./helpers {
+  expect_damage, expect_refusal, few_rows, flip_a_bit, header, run, with_plan, with_store,
+}
 
 test "rows are counted by columns, in the order that they're named" with scenarios {
   with_store(() => {
@@ -47,5 +49,20 @@ test "damaged rows are never counted" with scenarios {
     run("load -", few_rows)
     if each(true, false) { flip_a_bit("rows-1") } else { write_file("db/rows-1", "short") }
     expect_damage("count term", "rows-1")
+  })
+}
+
+fn what_is_read(question: Str) -> Text { run_command("db count {question} --explain").stderr }
+
+test "a count reads the smallest finished summary that has its columns" with scenarios {
+  with_plan(() => {
+    run("apply --steps 2 --step-pages 1")
+    expect what_is_read("term department") == "Read 8 pages of the base table.\n"
+    run("apply")
+    expect what_is_read("term department") == "Read 2 pages of (term, department, level).\n"
+    expect what_is_read("term") == "Read 1 page of (term, residency).\n"
+    expect what_is_read("term level=l1") == "Read 2 pages of (term, department, level).\n"
+    expect what_is_read("term level residency=r1") == "Read 8 pages of the base table.\n"
+    expect what_is_read("term --base") == "Read 8 pages of the base table.\n"
   })
 }

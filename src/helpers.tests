@@ -89,3 +89,13 @@ pub fn summary_pages_on_disk() -> Int {
       .sum()
   })
 }
+
+// Plans (department, level, residency), (term, department, level) and (term, residency).
+pub fn with_plan(scene: fn()) {
+  with_campus(() => {
+    run("history add -", campus_log + "\n1 term")
+    run("allow 16K")
+    run("plan")
+    scene()
+  })
+}

@@ -3,7 +3,7 @@ import cli
 import io
 import system
 import ./catalog { Catalog }
-import ./commands
+import ./commands { CountOptions }
 import ./history
 import ./picking { SummaryPages }
 import ./problems { Damaged, Refused }
@@ -32,10 +32,6 @@ type HistoryCommand =
   | add(file: cli.FileOrDash)  // add lines such as `40 term level=graduate`
   | clear                      // forget every question
 
-data CountOptions {
-  no_record: Bool,  // leave this question out of the history
-}
-
 data ApplyOptions {
   steps: Steps?,                    // stop after this many steps
   step_pages: SummaryPages = 1024,  // the most pages that a step writes
@@ -45,11 +41,11 @@ type Steps = Int where it >= 1
 
 Options is cli.Cli { folder as "STORE", command as "COMMAND" }
 
-fn run(folder: Path, command: Command) {
+fn dispatch(folder: Path, command: Command) {
   match command {
     :create(names) => store.create(folder, Catalog.new(names))
     :load(file) => print(commands.load(folder, file.path()))
-    :count(words, options) => print(commands.count(folder, words, not options.no_record))
+    :count(words, options) => print(commands.count(folder, words, options))
     :history(:show) => print(history.as_log(store.read(folder)))
     :history(:add(file)) => commands.add_history(folder, file.path())
     :history(:clear) => commands.clear_history(folder)
@@ -70,7 +66,7 @@ fn report_error(exit_code: u8, message: Str) -> u8 {
 
 pub fn main() -> u8 {
   options = cli.read<Options>("summaries") catch e { return cli.report(e) }
-  run(options.folder.path(), options.command) catch e {
+  dispatch(options.folder.path(), options.command) catch e {
     return match e {
       Refused(refused) => report_error(1, refused.message)
       Damaged(damaged) => report_error(3, "\"{damaged.file}\" is damaged")

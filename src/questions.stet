@@ -33,3 +33,6 @@ fn Question.add_filter(edit self, column: Int, value: Str) {
 }
 
 pub fn Question.filtered_columns(self) -> List<Int> { @filters.map(filter => filter.column) }
+
+// The columns that it's split by, and then those that it's filtered on.
+pub fn Question.columns(self) -> List<Int> { @by + @filtered_columns() }

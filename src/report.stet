@@ -1,7 +1,7 @@
 // The text that the commands print for people.
 import unicode
 import ./building { Progress }
-import ./catalog { Catalog }
+import ./catalog { Catalog, Source }
 import ./columns { Columns }
 import ./picking { Outline, Pick }
 
@@ -25,6 +25,11 @@ pub fn sizes(catalog: Catalog, candidates: [Outline]) -> Text {
 
 fn source_label(catalog: Catalog, source: Columns?) -> Text {
   if source is some(columns) { label(catalog, columns) } else { "the base table" }
+}
+
+pub fn explanation(catalog: Catalog, source: Source) -> Text {
+  pages = source.files.sum(file => Int(file.pages()))
+  "Read {pages.with_noun("page")} of {source_label(catalog, source.summary)}."
 }
 
 fn steps_to_come(catalog: Catalog) -> Text {
