@@ -3,7 +3,7 @@ import ./columns { Columns }
 import ./files { PageFile }
 import ./pages { PageAddress, PageWriter }
 import ./picking { Outline, SummaryPages }
-import ./problems { Refused }
+import ./planning
 import ./shelf { Summary }
 import ./store { Store }
 import ./window { Batch, Key, Window }
@@ -12,6 +12,7 @@ import ./window { Batch, Key, Window }
 pub type Progress =
   | wrote(target: Outline, pages_so_far: Int, source: Columns?)
   | finished(summary: Outline, source: Columns?)
+  | outgrew(target: Outline, real_pages: Int)
   | dropped(Columns)
 
 // Returns the first `limit` groups that follow `after`.
@@ -25,6 +26,23 @@ fn next_groups(
   var window = Window.new(after, limit)
   store.scan(source, columns, (key, count) => window.add(key, count))
   window.finish()
+}
+
+fn count_groups_after(
+  store: Store,
+  source: [PageFile],
+  columns: Columns,
+  batch: Batch,
+  limit: Int,
+) -> Int {
+  var count = 0, after = batch.resume_after()
+  while after is not none {
+    next = next_groups(store, source, columns, after, limit)
+    count += next.groups.size
+    after = next.resume_after()
+  }
+
+  count
 }
 
 // Returns the pages that come next in a file, which has to end with a full page.
@@ -52,23 +70,27 @@ fn build_step(edit store: Store, target: Outline, step_pages: SummaryPages) -> P
   batch = next_groups(store, source.files, target.columns, resumed?.last_group, limit)
   new_pages = encode(file, batch)
   file.records += batch.groups.size
-  if file.pages() > target.pages { fail Refused { message: "a summary outgrew its estimate" } }
+
+  // Only the estimate's pages have been set aside, so nothing is written past them.
+  if file.pages() > target.pages {
+    groups = file.records + count_groups_after(store, source.files, target.columns, batch, limit)
+    real = Outline { columns: target.columns, pages: file.layout.pages_for(groups) }
+    store.change((edit unwritten) => planning.correct_size(edit unwritten, real))
+    return :outgrew(target, real.pages)
+  }
 
   summary = Summary { file, pages: file.pages() }
-  last_group = batch.groups.last() else panic("a build has groups left")
-  if batch.has_more {
-    catalog.shelf.pause(summary, last_group.key)
-  } else {
-    catalog.shelf.finish(summary)
+  if batch.resume_after() is some(last_group) {
+    catalog.shelf.pause(summary, last_group)
+    store.commit_summary_pages(catalog, summary, new_pages)
+    return :wrote(target, summary.pages, source.summary)
   }
 
+  catalog.shelf.finish(summary)
+  catalog.real_sizes[target.columns] = summary.pages
   catalog.close_finished_plan()
   store.commit_summary_pages(catalog, summary, new_pages)
-  if batch.has_more {
-    :wrote(target, summary.pages, source.summary)
-  } else {
-    :finished(summary.outline(), source.summary)
-  }
+  :finished(summary.outline(), source.summary)
 }
 
 // Takes the plan's next step, which writes at most `step_pages`. Returns none if there's no plan.

@@ -1,5 +1,7 @@
 import server/scenarios
-import ./helpers { header, run, summary_pages_on_disk, with_plan }
+import ./helpers {
+  header, plan_with_wrong_estimates, run, summary_pages_on_disk, with_campus, with_plan,
+}
 
 test "a move can stop after any step, and resume" with scenarios {
   with_plan(() => {
@@ -48,5 +50,44 @@ test "loading rows drops every summary and the plan" with scenarios {
       == "Loaded 1 row.\nThe summaries were out of date, so they were dropped. Run `plan` again.\n"
     expect summary_pages_on_disk() == 0
     expect run("apply") == "There's no move to make. `plan` starts one.\n"
+  })
+}
+
+// The first question's summary takes 3 pages, and the second's takes 1.
+fn with_low_estimates(allowance: Str, scene: fn()) {
+  with_campus(() => {
+    run("history add -", "9 term department residency\n1 level")
+    run("allow {allowance}")
+    plan_with_wrong_estimates(1)
+    scene()
+  })
+}
+
+test "a summary that outgrows its estimate carries on, if it's still picked" with scenarios {
+  with_low_estimates("16K", () => {
+    expect run("apply --step-pages 1") == """
+      Wrote 1 of about 1 page of (term, department, residency), from the base table.
+      Found that (term, department, residency) needs 3 pages, not 1, and picked again.
+      Wrote 2 of about 3 pages of (term, department, residency), from the base table.
+      Built (term, department, residency) from the base table: 3 pages.
+      Built (level) from the base table: 1 page.
+      The move is over.
+
+      """
+  })
+}
+
+test "a summary that outgrows the allowance gives way to the others" with scenarios {
+  with_low_estimates("8K", () => {
+    expect run("apply --step-pages 1") == """
+      Wrote 1 of about 1 page of (term, department, residency), from the base table.
+      Found that (term, department, residency) needs 3 pages, not 1, and picked again.
+      Dropped (term, department, residency).
+      Built (level) from the base table: 1 page.
+      The move is over.
+
+      """
+    expect summary_pages_on_disk() == 1
+    expect not run("plan").contains("Steps to come")
   })
 }

@@ -6,7 +6,7 @@ import ./files { FileId, FileKind, PageFile }
 import ./history { History }
 import ./moves { Forecast, Step }
 import ./pages { Layout, Pages, max_columns }
-import ./picking { Demand, Workload }
+import ./picking { Demand, Outline, SummaryPages, Workload }
 import ./planning { Plan }
 import ./problems { Refused }
 import ./shelf { Shelf }
@@ -20,6 +20,8 @@ pub data Catalog {
   history: History = Map(),
   shelf: Shelf = Shelf.new(),
   plan: Plan? = none,
+  // These outlast the summaries that were measured.
+  real_sizes: Map<Columns, SummaryPages> = Map(),
   next_file: Size = 1,
 }
 
@@ -65,6 +67,11 @@ pub fn Catalog.summary_layout(self, columns: Columns) -> Layout {
   Layout.for_groups(columns.map(column => @columns[column].value_count), @rows())
 }
 
+// Returns none unless this summary has been built or measured since the last load.
+pub fn Catalog.known_outline(self, columns: Columns) -> Outline? {
+  Outline { columns, pages: try @real_sizes.get(columns) }
+}
+
 // Merges the past questions that need the same columns.
 pub fn Catalog.workload(self) -> Workload {
   var times = Map<Columns, Int>()
@@ -89,6 +96,7 @@ pub fn Catalog.source_for(self, needed: [Int]) -> Source {
 pub fn Catalog.add_rows(edit self, take file: PageFile) {
   @base.push(file)
   @shelf.clear()
+  @real_sizes.clear()
   @plan = none
 }
 

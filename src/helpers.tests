@@ -2,6 +2,10 @@
 import random
 import server/scenarios { CommandResult, main_host, read_file_bytes, run_command, write_file }
 import ./main
+import ./picking { Outline, SummaryPages }
+import ./planning
+import ./sizing
+import ./store
 
 pub fn with_machine(scene: fn()) { scenarios.run(main.main, autostart: false, scene) }
 
@@ -97,5 +101,16 @@ pub fn with_plan(scene: fn()) {
     run("allow 16K")
     run("plan")
     scene()
+  })
+}
+
+// Plans as if every summary that hasn't been measured took this many pages.
+pub fn plan_with_wrong_estimates(pages: SummaryPages) {
+  main_host().run_function(() => {
+    var opened = store.open_to_edit("db")
+    candidates = sizing.candidates(opened, opened.catalog.base_pages())
+    wrong = candidates.map(candidate => Outline { ..candidate, pages })
+    workload = opened.catalog.workload()
+    opened.change((edit catalog) => { planning.pick_targets(edit catalog, workload, wrong) })
   })
 }

@@ -1,5 +1,8 @@
 import server/scenarios { run_command }
-import ./helpers { as_csv, campus_rows, run, summary_pages_on_disk, with_machine, with_store }
+import ./helpers {
+  as_csv, campus_rows, plan_with_wrong_estimates, run, summary_pages_on_disk, with_machine,
+  with_store,
+}
 
 test "help is printed, and a wrong command line exits with 2" with scenarios {
   with_machine(() => {
@@ -50,6 +53,7 @@ data Round {
   loads_rows: Bool,
   forgets: Bool,
   asked: [(Asked, Small); 3],
+  wrong_estimate: Small?,
   steps: Small,
   step_pages: Int where 1 <= it <= 2,
 }
@@ -73,7 +77,12 @@ test "every count matches a model, and the files fit the allowance" (rounds: [Ro
         "history add -",
         round.asked.map(((question, times)) => "{times}{words(question)}\n").join(""),
       )
-      run("plan")
+      if round.wrong_estimate is some(pages) {
+        plan_with_wrong_estimates(pages % 3 + 1)
+      } else {
+        run("plan")
+      }
+
       run("apply --steps {round.steps} --step-pages {round.step_pages}")
       expect summary_pages_on_disk() <= 12
       for (question, _) in round.asked {

@@ -81,6 +81,10 @@ pub fn progress(catalog: Catalog, progress: Progress) -> Text {
       size = summary.pages.with_noun("page")
       "Built {label(catalog, summary.columns)} from {source_label(catalog, source)}: {size}.\n"
     }
+    :outgrew(target, pages) => {
+      sizes = "{pages.with_noun("page")}, not {target.pages.with_commas()}"
+      "Found that {label(catalog, target.columns)} needs {sizes}, and picked again.\n"
+    }
     :dropped(columns) => "Dropped {label(catalog, columns)}.\n"
   }
 }

@@ -47,8 +47,9 @@ fn add_batch(edit counters: [Counter], edit cells: List<u64>, width: Int) {
 }
 
 fn estimate(store: Store, sets: [Columns]) -> List<Outline> {
-  var outlines = List<Outline>()
-  for part in sets.chunks(sketches_per_scan) {
+  var outlines = sets.filter_map(set => store.catalog.known_outline(set))
+  unknown = sets.filter(set => not store.catalog.real_sizes.has(set))
+  for part in unknown.chunks(sketches_per_scan) {
     for at, groups in estimate_groups(store, part) {
       pages = store.catalog.summary_layout(part[at]).pages_for(groups)
       outlines.push(Outline { columns: part[at], pages })

@@ -39,6 +39,11 @@ fn Window.trim(edit self) {
 // The groups are in order. If there are more to come, there are exactly as many as the limit.
 pub data Batch { groups: List<Group>, has_more: Bool }
 
+// Returns where the next window starts, or none if this batch is the last.
+pub fn Batch.resume_after(self) -> Key? {
+  if @has_more { @groups[@groups.size - 1].key } else { none }
+}
+
 pub fn Window.finish(take self) -> Batch {
   has_more = @ceiling is not none or @counts.size > @limit
   var groups = @counts.map((key, count) => Group { key, count })
