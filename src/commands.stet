@@ -81,8 +81,9 @@ pub fn allow(folder: Path, size: Str) -> Text {
     else fail Refused { message: "\"{size}\" isn't a size, such as 500K or 2G" }
   allowance = bytes / page_size
   var opened = store.open_to_edit(folder)
-  planning.set_allowance(edit opened, allowance)
-  "The allowance is {allowance.with_noun("page")} of {page_size.with_commas()} bytes.\n"
+  dropped = planning.set_allowance(edit opened, allowance)
+  dropped.map(columns => report.progress(opened.catalog, :dropped(columns))).join("")
+    + "The allowance is {allowance.with_noun("page")} of {page_size.with_commas()} bytes.\n"
 }
 
 pub fn plan(folder: Path) -> Text {

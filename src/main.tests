@@ -48,11 +48,12 @@ fn model_answer(rows: [List<Text>], question: Asked) -> Text {
 
 type Small = Int where 1 <= it <= 12
 
-// One round of a store's life: it may gain rows, and its history changes.
+// One round of a store's life: it may gain rows, and its history and allowance change.
 data Round {
   loads_rows: Bool,
   forgets: Bool,
   asked: [(Asked, Small); 3],
+  allowance: Small,
   wrong_estimate: Small?,
   steps: Small,
   step_pages: Int where 1 <= it <= 2,
@@ -64,7 +65,6 @@ test "every count matches a model, and the files fit the allowance" (rounds: [Ro
   with_store(() => {
     var rows = campus_rows(4000)
     run("load -", as_csv(rows))
-    run("allow 48K")
     for number, round in rounds {
       if round.loads_rows {
         more = campus_rows(300, seed: number + 2)
@@ -72,6 +72,8 @@ test "every count matches a model, and the files fit the allowance" (rounds: [Ro
         rows.extend(more)
       }
 
+      run("allow {round.allowance * 4}K")
+      expect summary_pages_on_disk() <= round.allowance
       if round.forgets { run("history clear") }
       run(
         "history add -",
@@ -84,7 +86,7 @@ test "every count matches a model, and the files fit the allowance" (rounds: [Ro
       }
 
       run("apply --steps {round.steps} --step-pages {round.step_pages}")
-      expect summary_pages_on_disk() <= 12
+      expect summary_pages_on_disk() <= round.allowance
       for (question, _) in round.asked {
         expect run("count{words(question)}") == model_answer(rows, question)
       }

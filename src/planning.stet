@@ -1,5 +1,7 @@
 // Decides which summaries the store should have.
 import ./catalog { Catalog }
+import ./columns { Columns }
+import ./moves { Holdings }
 import ./pages { Pages }
 import ./picking { Outline, Pick, Workload }
 import ./sizing
@@ -38,11 +40,41 @@ pub fn correct_size(edit catalog: Catalog, real: Outline) {
   pick_targets(edit catalog, plan.workload, plan.candidates)
 }
 
-// A plan is only good for the allowance that it was made for.
-pub fn set_allowance(edit store: Store, allowance: Pages) {
-  if allowance == store.catalog.shelf.allowance { return }
+// Returns the summaries that have to go, so that the rest fit in a lower allowance.
+fn surplus(catalog: Catalog, allowance: Pages) -> List<Columns> {
+  Holdings { finished, half_built } = catalog.shelf.holdings()
+  var dropped = List<Columns>()
+
+  // An interrupted step may have made this one's file longer than the catalog says.
+  if half_built is some(columns) { dropped.push(columns) }
+  if catalog.shelf.finished_pages() > allowance {
+    picks = picking.pick(catalog.workload(), finished, allowance)
+    for summary in finished {
+      if not picks.any(pick => pick.summary == summary) { dropped.push(summary.columns) }
+    }
+  }
+
+  dropped
+}
+
+// Returns the summaries that were dropped. The plan goes too, as it was for the old allowance.
+pub fn set_allowance(edit store: Store, allowance: Pages) -> List<Columns> {
+  old_allowance = store.catalog.shelf.allowance
+  if allowance == old_allowance { return [] }
+  dropped = if allowance < old_allowance { surplus(store.catalog, allowance) } else { [] }
+
+  // This is a change of its own, so that the files are gone before the lower allowance starts.
+  if not dropped.is_empty() {
+    store.change((edit catalog) => {
+      for columns in dropped { catalog.shelf.remove(columns) }
+      catalog.plan = none
+    })
+  }
+
   store.change((edit catalog) => {
     catalog.shelf.set_allowance(allowance)
     catalog.plan = none
   })
+
+  dropped
 }

@@ -1,5 +1,7 @@
 import server/scenarios
-import ./helpers { campus_log, expect_refusal, run, with_campus, with_store }
+import ./helpers {
+  campus_log, expect_refusal, run, summary_pages_on_disk, with_campus, with_plan, with_store,
+}
 
 test "the allowance is rounded down to whole pages" with scenarios {
   with_store(() => {
@@ -34,5 +36,36 @@ test "nothing is planned without an allowance, or without a history" with scenar
   with_campus(() => {
     if each(true, false) { run("history add -", campus_log) } else { run("allow 1M") }
     expect run("plan") == "No summary that would save any reading fits in the allowance.\n"
+  })
+}
+
+test "a lower allowance drops the summaries that save least per page" with scenarios {
+  with_plan(() => {
+    run("apply")
+    expect run("allow 12K")
+      == "Dropped (term, department, level).\nThe allowance is 3 pages of 4,096 bytes.\n"
+    expect run("allow 8K") == "The allowance is 2 pages of 4,096 bytes.\n"
+    expect run("allow 4K")
+      == "Dropped (term, residency).\nThe allowance is 1 page of 4,096 bytes.\n"
+    expect summary_pages_on_disk() == 1
+    run("allow 0")
+    expect summary_pages_on_disk() == 0
+  })
+}
+
+test "setting the same allowance doesn't disturb a move" with scenarios {
+  with_plan(() => {
+    run("allow 16K")
+    expect run("apply").ends_with("The move is over.\n")
+  })
+}
+
+test "a new allowance ends the move, and a lower one drops what's half-built" with scenarios {
+  with_plan(() => {
+    run("apply --steps 2 --step-pages 1")
+    (size, pages_left) = each(("20K", 2), ("12K", 1))
+    run("allow {size}")
+    expect summary_pages_on_disk() == pages_left
+    expect run("apply") == "There's no move to make. `plan` starts one.\n"
   })
 }
