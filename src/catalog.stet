@@ -83,6 +83,8 @@ pub fn Catalog.workload(self) -> Workload {
 // The files to read. `summary` is none if they're the base table's.
 pub data Source { files: List<PageFile>, summary: Columns? = none }
 
+pub fn Source.pages(self) -> Int { @files.sum(file => Int(file.pages())) }
+
 pub fn Catalog.base_source(self) -> Source { Source { files: @base } }
 
 // Returns the smallest finished summary that has the `needed` columns, or else the base table.

@@ -3,13 +3,8 @@ import unicode
 import ./building { Progress }
 import ./catalog { Catalog, Source }
 import ./columns { Columns }
+import ./history { Shape, Times }
 import ./picking { Outline, Pick }
-
-pub fn overview(catalog: Catalog) -> Text {
-  names = catalog.columns.map(column => column.name).join(", ")
-  size = "{catalog.rows().with_noun("row")} in {catalog.base_pages().with_noun("page")}"
-  "Base table: {size} ({names})\n"
-}
 
 fn label(catalog: Catalog, columns: Columns) -> Text { "({catalog.names(columns).join(", ")})" }
 
@@ -28,8 +23,7 @@ fn source_label(catalog: Catalog, source: Columns?) -> Text {
 }
 
 pub fn explanation(catalog: Catalog, source: Source) -> Text {
-  pages = source.files.sum(file => Int(file.pages()))
-  "Read {pages.with_noun("page")} of {source_label(catalog, source.summary)}."
+  "Read {source.pages().with_noun("page")} of {source_label(catalog, source.summary)}."
 }
 
 fn steps_to_come(catalog: Catalog) -> Text {
@@ -87,4 +81,57 @@ pub fn progress(catalog: Catalog, progress: Progress) -> Text {
     }
     :dropped(columns) => "Dropped {label(catalog, columns)}.\n"
   }
+}
+
+// A past question, and what it would read today.
+data Served { shape: Shape, times: Times, summary: Columns?, pages: Int }
+
+fn served(catalog: Catalog) -> List<Served> {
+  catalog.history.entry_list().sorted_by(entry => -entry.value).map(entry => {
+    source = catalog.source_for(entry.key.needs())
+    Served { shape: entry.key, times: entry.value, summary: source.summary, pages: source.pages() }
+  })
+}
+
+// Lists the past questions that `summary` answers, or the base table if that's none.
+fn questions_served(catalog: Catalog, served: [Served], summary: Columns?) -> Text {
+  var rows = List<List<Text>>()
+  for entry in served {
+    if entry.summary != summary { continue }
+    words = entry.shape.words(catalog)
+    question = if words.is_empty() { "(the total)" } else { words.join(" ") }
+    rows.push(["", "{entry.times.with_commas()} x", question])
+  }
+
+  if rows.is_empty() { "  no past question\n" } else { unicode.format_table(rows, [:left, :right]) }
+}
+
+fn savings(catalog: Catalog, served: [Served]) -> Text {
+  now = served.sum(entry => i128(entry.times) * entry.pages).text().with_commas()
+  without = served.sum(entry => i128(entry.times) * catalog.base_pages()).text().with_commas()
+  "Page reads: {now} to repeat the history, or {without} without summaries\n"
+}
+
+pub fn overview(catalog: Catalog) -> Text {
+  shelf = catalog.shelf
+  questions = served(catalog)
+  table_size = "{catalog.rows().with_noun("row")} in {catalog.base_pages().with_noun("page")}"
+  var text = "Base table: {table_size} {label(catalog, columns.all(catalog.columns.size))}\n"
+  text.add(
+    "Allowance:  {shelf.used_pages().with_commas()} of {shelf.allowance.with_noun("page")} used\n"
+  )
+  text.add(savings(catalog, questions))
+  for summary in shelf.finished {
+    size = "{summary.file.records.with_noun("group")} in {summary.pages.with_noun("page")}"
+    text.add("\n{label(catalog, summary.file.columns)}, {size}, serves:\n")
+    text.add(questions_served(catalog, questions, summary.file.columns))
+  }
+
+  if shelf.half_built is some(half) {
+    name = label(catalog, half.summary.file.columns)
+    text.add("\n{name} is half-built, with {half.summary.pages.with_noun("page")} so far.\n")
+  }
+
+  text.add("\nThe base table serves:\n{questions_served(catalog, questions, none)}")
+  text + steps_to_come(catalog)
 }
