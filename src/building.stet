@@ -8,6 +8,8 @@ import ./shelf { Summary }
 import ./store { Store }
 import ./window { Batch, Key, Window }
 
+pub const usual_step_pages = 1024
+
 // What a step did. A `source` of none is the base table.
 pub type Progress =
   | wrote(target: Outline, pages_so_far: Int, source: Columns?)
@@ -93,16 +95,47 @@ fn build_step(edit store: Store, target: Outline, step_pages: SummaryPages) -> P
   :finished(summary.outline(), source.summary)
 }
 
+// Works a summary out again from the base table, and says whether its file has those very pages.
+fn matches_base(store: Store, summary: Summary) -> Bool {
+  var done = PageFile { ..summary.file, records: 0 }, after: Key? = none
+  while done.records < summary.file.records {
+    limit =
+      min(usual_step_pages * done.layout.records_per_page(), summary.file.records - done.records)
+    batch = next_groups(store, store.catalog.base, done.columns, after, limit)
+    if batch.groups.size < limit
+        or not store.has_pages(done.id, done.pages(), encode(done, batch)) {
+      return false
+    }
+
+    done.records += limit
+    after = batch.groups[limit - 1].key
+  }
+
+  true
+}
+
+// Drops each summary that doesn't match the base table, and returns those.
+pub fn drop_damaged(edit store: Store) -> List<Columns> {
+  damaged = store.catalog.shelf.all()
+    .filter(summary => not matches_base(store, summary))
+    .map(summary => summary.file.columns)
+  for columns in damaged { drop(edit store, columns) }
+  damaged
+}
+
+fn drop(edit store: Store, columns: Columns) {
+  store.change((edit catalog) => {
+    catalog.shelf.remove(columns)
+    catalog.close_finished_plan()
+  })
+}
+
 // Takes the plan's next step, which writes at most `step_pages`. Returns none if there's no plan.
 pub fn take_step(edit store: Store, step_pages: SummaryPages) -> Progress? {
   match try store.catalog.next_step() {
     :build(target) => build_step(edit store, target, step_pages)
     :drop(columns) => {
-      store.change((edit catalog) => {
-        catalog.shelf.remove(columns)
-        catalog.close_finished_plan()
-      })
-
+      drop(edit store, columns)
       :dropped(columns)
     }
   }

@@ -1,6 +1,7 @@
-import server/scenarios
+import server/scenarios { remove_file, write_file }
 import ./helpers {
-  header, plan_with_wrong_estimates, run, summary_pages_on_disk, with_campus, with_plan,
+  expect_damage, flip_a_bit, header, plan_with_wrong_estimates, run, summary_pages_on_disk,
+  with_campus, with_plan,
 }
 
 test "a move can stop after any step, and resume" with scenarios {
@@ -89,5 +90,49 @@ test "a summary that outgrows the allowance gives way to the others" with scenar
       """
     expect summary_pages_on_disk() == 1
     expect not run("plan").contains("Steps to come")
+  })
+}
+
+test "repair leaves sound summaries alone, even a half-built one" with scenarios {
+  with_plan(() => {
+    run("apply --steps {each(2, 9)} --step-pages 1")
+    expect run("repair") == "Every summary matches the base table.\n"
+  })
+}
+
+test "a damaged summary is never counted, and can be dropped and built again" with scenarios {
+  with_plan(() => {
+    run("apply")
+    answer = run("count term department --base --no-record")
+    match each(0..3) {
+      0 => flip_a_bit("summary-7")
+      1 => write_file("db/summary-7", "short")
+      else => remove_file("db/summary-7")
+    }
+
+    expect_damage("count term department", "summary-7")
+    expect run("repair").starts_with("Dropped (term, department, level).\nThe others match")
+    run("plan")
+    run("apply")
+    expect summary_pages_on_disk() == 4 and run("count term department") == answer
+  })
+}
+
+test "a build doesn't resume in a file that has lost its pages" with scenarios {
+  with_plan(() => {
+    run("apply --steps 2 --step-pages 1")
+    write_file("db/summary-7", "")
+    expect_damage("apply", "summary-7")
+    run("repair")
+    expect run("apply").ends_with("The move is over.\n")
+  })
+}
+
+test "a damaged base table doesn't cost the summaries" with scenarios {
+  with_plan(() => {
+    run("apply")
+    flip_a_bit("rows-1")
+    expect_damage("repair", "rows-1")
+    expect summary_pages_on_disk() == 4
   })
 }

@@ -82,7 +82,7 @@ pub fn allow(folder: Path, size: Str) -> Text {
   allowance = bytes / page_size
   var opened = store.open_to_edit(folder)
   dropped = planning.set_allowance(edit opened, allowance)
-  dropped.map(columns => report.progress(opened.catalog, :dropped(columns))).join("")
+  report.dropped(opened.catalog, dropped)
     + "The allowance is {allowance.with_noun("page")} of {page_size.with_commas()} bytes.\n"
 }
 
@@ -111,4 +111,11 @@ pub fn apply<E>(
   } else {
     "The move isn't over. Run `apply` to carry on.\n"
   }
+}
+
+pub fn repair(folder: Path) -> Text {
+  var opened = store.open_to_edit(folder)
+  dropped = building.drop_damaged(edit opened)
+  if dropped.is_empty() { return "Every summary matches the base table.\n" }
+  report.dropped(opened.catalog, dropped) + "The others match the base table. Run `plan` again.\n"
 }

@@ -2,6 +2,7 @@
 import cli
 import io
 import system
+import ./building
 import ./catalog { Catalog }
 import ./commands { CountOptions }
 import ./history
@@ -26,6 +27,7 @@ type Command =
   | plan  // pick the summaries to keep, and plan the move to them
   | apply(ApplyOptions)  // build and drop summaries as planned, from where the move last stopped
   | report  // show the summaries, and the questions that each serves
+  | repair  // check each summary against the base table, and drop any that is damaged
 
 type HistoryCommand =
   | show                       // list the questions, the commonest first
@@ -33,8 +35,8 @@ type HistoryCommand =
   | clear                      // forget every question
 
 data ApplyOptions {
-  steps: Steps?,                    // stop after this many steps
-  step_pages: SummaryPages = 1024,  // the most pages that a step writes
+  steps: Steps?,                                         // stop after this many steps
+  step_pages: SummaryPages = building.usual_step_pages,  // the most pages that a step writes
 }
 
 type Steps = Int where it >= 1
@@ -54,6 +56,7 @@ fn dispatch(folder: Path, command: Command) {
     :plan => print(commands.plan(folder))
     :apply(options) =>
       print(commands.apply(folder, options.steps, options.step_pages, line => print(line)))
+    :repair => print(commands.repair(folder))
     :report => print(report.overview(store.read(folder)))
   }
 }

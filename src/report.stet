@@ -79,8 +79,12 @@ pub fn progress(catalog: Catalog, progress: Progress) -> Text {
       sizes = "{pages.with_noun("page")}, not {target.pages.with_commas()}"
       "Found that {label(catalog, target.columns)} needs {sizes}, and picked again.\n"
     }
-    :dropped(columns) => "Dropped {label(catalog, columns)}.\n"
+    :dropped(columns) => dropped(catalog, [columns])
   }
+}
+
+pub fn dropped(catalog: Catalog, summaries: [Columns]) -> Text {
+  summaries.map(columns => "Dropped {label(catalog, columns)}.\n").join("")
 }
 
 // A past question, and what it would read today.

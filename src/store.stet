@@ -7,7 +7,7 @@ import io
 import ./catalog { Catalog, sealed, unsealed }
 import ./columns
 import ./files { FileId, PageFile, is_store_file }
-import ./pages { Code, PageAddress, is_intact, page_size }
+import ./pages { Code, PageAddress, Pages, is_intact, page_size }
 import ./problems { Damaged, Refused }
 import ./shelf { Summary }
 
@@ -126,13 +126,22 @@ pub fn Store.commit_summary_pages(edit self, take catalog: Catalog, summary: Sum
   @commit(catalog)
 }
 
+// Says whether a file has these pages, starting at page number `first`.
+pub fn Store.has_pages(self, id: FileId, first: Pages, pages: [u8]) -> Bool {
+  file = @folder.open(id.name()) catch io.Error { reason: :missing, .. } { return false }
+  file.read_exact(first * page_size, pages.size) is some(found) and found == pages
+}
+
 // Calls `visit` for each record of these files, with its codes for the `needed` columns, and its
 // count.
 pub fn Store.scan<E>(self, source: [PageFile], needed: [Int], visit: fn([Code], Size) fails E) {
   for file in source {
     positions = columns.positions(file.columns, needed)
     per_page = file.layout.records_per_page()
-    opened = @folder.open(file.id.name())
+    opened = @folder.open(file.id.name()) catch io.Error { reason: :missing, .. } {
+      fail @damaged(file.id)
+    }
+
     for first in 0..file.pages() by pages_per_read {
       count = min(pages_per_read, file.pages() - first)
       batch = opened.read_exact(first * page_size, count * page_size) else fail @damaged(file.id)
