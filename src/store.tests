@@ -1,5 +1,7 @@
-import server/scenarios { check_all_or_nothing, write_file }
-import ./helpers { expect_damage, expect_refusal, flip_a_bit, run, with_machine, with_store }
+import server/scenarios { check_all_or_nothing, check_concurrent, write_file }
+import ./helpers {
+  expect_damage, expect_refusal, flip_a_bit, header, run, with_machine, with_plan, with_store,
+}
 
 test "a store remembers its columns" with scenarios {
   with_store(() => {
@@ -36,4 +38,40 @@ test "a damaged catalog is reported" with scenarios {
 
 test "a store is made whole or not at all" with scenarios {
   with_machine(() => check_all_or_nothing("db create a b"))
+}
+
+const reads: List<Text> = ["db report", "db count term department --no-record"]
+
+// Each of these runs in the middle of a move, with one summary finished and one half-built.
+table Command | arguments: Str {
+  count       | "db count term department"
+  quiet_count | "db count term level --no-record"
+  load_rows   | "db load more.csv"
+  add_log     | "db history add more.log"
+  raise       | "db allow 1M"
+  replan      | "db plan"
+  finish_one  | "db apply --steps 1"
+}
+
+fn in_the_middle_of_a_move(scene: fn()) {
+  with_plan(() => {
+    run("apply --steps 2 --step-pages 1")
+    run("history add -", "900 term level")
+    write_file("more.csv", "{header}t1,new,l1,r1\n")
+    write_file("more.log", "4 residency\n")
+    scene()
+  })
+}
+
+test "two commands at once act as if one ran after the other" with scenarios {
+  set_time_limit(120s)
+  first = each(Command.count, :load_rows, :replan, :finish_one)
+  second = each(Command.all)
+  in_the_middle_of_a_move(() => check_concurrent(first.arguments, second.arguments, reads: reads))
+}
+
+test "whatever fails, a command happens completely or not at all" with scenarios {
+  set_time_limit(120s)
+  command = each(Command.count, :load_rows, :add_log, :raise, :replan, :finish_one)
+  in_the_middle_of_a_move(() => check_all_or_nothing(command.arguments, reads: reads))
 }
