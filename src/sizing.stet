@@ -8,7 +8,10 @@ import ./store { Store }
 
 // These two bound the memory that sizing takes.
 const sketches_per_scan = 256
-const cells_per_batch = 1 << 20
+const rows_per_batch = 1 << 16
+
+// This many hashes stay in the fastest cache.
+const rows_per_pass = 1024
 
 // Estimates the groups of one summary. `positions` says where its columns are in a scanned row.
 type Counter { positions: List<Int>, sketch: Sketch }
@@ -16,34 +19,46 @@ type Counter { positions: List<Int>, sketch: Sketch }
 // A row's hash for any set of columns is made from the sum of its cells' hashes.
 fn cell_hash(column: Int, code: Code) -> u64 { splitmix.mix((u64(column + 1) << 32) | code) }
 
-fn Counter.add_rows(edit self, cells: [u64], width: Int) {
-  for row in cells.chunks(width) {
-    var sum: u64 = 0
-    for position in @positions { sum = sum +% row[position] }
-    @sketch.add(splitmix.mix(sum))
+// The cells' hashes for a run of rows, a column at a time.
+type Batch { rows: Int = 0, columns: List<List<u64>> }
+
+simd fn Counter.add(edit self, batch: Batch) {
+  var hashes = List<u64>()
+  for start in 0..batch.rows by rows_per_pass {
+    size = min(rows_per_pass, batch.rows - start)
+    hashes.clear()
+    hashes.grow_by(size, 0)
+    for position in @positions {
+      cells = batch.columns[position][start..start + size]
+      for at, edit hash in hashes { hash = hash +% cells[at] }
+    }
+
+    for edit hash in hashes { hash = splitmix.mix(hash) }
+    @sketch.add_all(edit hashes)
   }
 }
 
+fn Batch.flush(edit self, edit counters: [Counter]) {
+  counters.parallel_each((_, edit counter) => counter.add(self))
+  for edit cells in @columns { cells.clear() }
+  @rows = 0
+}
+
 fn estimate_groups(store: Store, sets: [Columns]) -> List<Size> {
-  // Column 0 is always scanned, so that a row has at least one cell.
-  scanned = columns.union([0], sets.flatten())
+  scanned = columns.of(sets.flatten())
   var counters =
     sets.map(set => Counter { positions: columns.positions(scanned, set), sketch: Sketch.new() })
-  var cells = List<u64>()
+  var batch = Batch { columns: scanned.map(_ => List<u64>()) }
   store.scan(store.catalog.base, scanned, (codes, _) => {
-    for at, code in codes { cells.push(cell_hash(scanned[at], code)) }
-    if cells.size >= cells_per_batch { add_batch(edit counters, edit cells, scanned.size) }
+    for at, code in codes { batch.columns[at].push(cell_hash(scanned[at], code)) }
+    batch.rows += 1
+    if batch.rows == rows_per_batch { batch.flush(edit counters) }
   })
 
-  add_batch(edit counters, edit cells, scanned.size)
+  batch.flush(edit counters)
 
   // A summary has at least one group, and no more than the table has rows.
   counters.map(counter => Size(counter.sketch.estimate().clamp(1, store.catalog.rows())))
-}
-
-fn add_batch(edit counters: [Counter], edit cells: List<u64>, width: Int) {
-  counters.parallel_each((_, edit counter) => counter.add_rows(cells, width))
-  cells.clear()
 }
 
 fn estimate(store: Store, sets: [Columns]) -> List<Outline> {

@@ -3,7 +3,8 @@ import splitmix
 fn estimate_for(groups: Int) -> i128 {
   var sketch = Sketch.new()
   for _ in 0..2 {
-    for group in 0..groups { sketch.add(splitmix.mix(u64(group))) }
+    var hashes = List.filled_by(groups, group => splitmix.mix(u64(group)))
+    sketch.add_all(edit hashes)
   }
 
   sketch.estimate()
