@@ -14,7 +14,11 @@ pub fn of(positions: [Int]) -> Columns {
 pub fn union(first: [Int], second: [Int]) -> Columns { of(first + second) }
 
 // Says whether a summary with the columns `held` can answer a question about those in `needed`.
-pub fn covers(held: [Int], needed: [Int]) -> Bool { needed.all(column => held.has(column)) }
+pub fn covers(held: [Int], needed: [Int]) -> Bool {
+  claim result == every column in needed { held.has(column) }
+
+  needed.all(column => held.has(column))
+}
 
 // Says where each of the `needed` columns is among those `held`.
 pub fn positions(held: [Int], needed: [Int]) -> List<Int> {
