@@ -1,7 +1,7 @@
 // Everything that the store knows about its files. Saving the catalog is what commits a change.
 import bytes { Bytes }
 import crc
-import ./columns { Columns }
+import ./columns { Columns, covers }
 import ./files { FileId, FileKind, PageFile }
 import ./history { History }
 import ./moves { Forecast, Step }
@@ -89,6 +89,19 @@ pub fn Catalog.base_source(self) -> Source { Source { files: @base } }
 
 // Returns the smallest finished summary that has the `needed` columns, or else the base table.
 pub fn Catalog.source_for(self, needed: [Int]) -> Source {
+  claim if result.summary is none {
+    result.files == @base
+      and every summary in @shelf.finished { not covers(summary.file.columns, needed) }
+  } else {
+    any chosen in @shelf.finished {
+      result.files == [chosen.file]
+        and covers(chosen.file.columns, needed)
+        and every other in @shelf.finished {
+          if covers(other.file.columns, needed) { chosen.pages <= other.pages }
+        }
+    }
+  }
+
   at = moves.smallest_suitable(@shelf.holdings().finished, needed) else return @base_source()
   file = @shelf.finished[at].file
   Source { files: [file], summary: file.columns }
@@ -96,6 +109,8 @@ pub fn Catalog.source_for(self, needed: [Int]) -> Source {
 
 // New rows leave every summary out of date, along with the sizes that the plan rests on.
 pub fn Catalog.add_rows(edit self, take file: PageFile) {
+  claim @shelf.finished.is_empty() and @shelf.half_built is none
+
   @base.push(file)
   @shelf.clear()
   @real_sizes.clear()

@@ -11,10 +11,21 @@ pub data Holdings { finished: List<Outline> = [], half_built: Columns? = none }
 // A build starts its summary, or carries on with it. It never goes past the outline's pages.
 pub type Step = build(Outline) | drop(Columns)
 
+spec fn is_smallest_suitable(finished: [Outline], needed: [Int], choice: Int?) -> Bool {
+  at = choice else return every summary in finished { not covers(summary.columns, needed) }
+  0 <= at < finished.size and covers(finished[at].columns, needed) and every other in finished {
+    if covers(other.columns, needed) { finished[at].pages <= other.pages }
+  }
+}
+
 // Returns the position of the smallest summary that has all of the `needed` columns.
 pub fn smallest_suitable(finished: [Outline], needed: [Int]) -> Int? {
+  claim is_smallest_suitable(finished, needed, result)
+
   var best: Int? = none
   for at, summary in finished {
+    invariant is_smallest_suitable(finished[..at], needed, best)
+
     if not covers(summary.columns, needed) { continue }
     if best is not some(leader) or summary.pages < finished[leader].pages { best = at }
   }
@@ -41,6 +52,24 @@ fn next_drop(finished: [Outline], unwanted: [Outline], unbuilt: [Outline]) -> Ou
 // Returns none once the move is over. An unwanted summary stays until its room is needed, since it
 // still answers questions and feeds builds.
 pub fn next_step(held: Holdings, targets: [Outline], allowance: Pages) -> Step? {
+  // A build has room for all of its pages, and never starts while another is half-built.
+  claim if result is :build(target) {
+    targets.has(target) and held.finished.sum(summary => summary.pages) + target.pages <= allowance
+  }
+
+  claim if result is :build(target)
+      and held.half_built is some(columns)
+      and not includes(held.finished, columns) {
+    columns == target.columns
+  }
+
+  // Nothing that was picked is dropped, and a move ends with just what was picked.
+  claim if result is :drop(columns) { not includes(targets, columns) }
+  claim if result is none {
+    (every target in targets { includes(held.finished, target.columns) })
+      and every summary in held.finished { includes(targets, summary.columns) }
+  }
+
   if held.half_built is some(columns) and not includes(targets, columns) { return :drop(columns) }
 
   unbuilt = targets.filter(target => not includes(held.finished, target.columns))

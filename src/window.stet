@@ -15,14 +15,27 @@ pub type Window {
   ceiling: Key? = none,
   counts: Map<Key, Int> = Map(),
 }
+  claim every key, _ in @counts { is_between(@after, key, @ceiling) }
 
 pub fn Window.new(take after: Key?, limit: Int) -> Window { Window { after, limit } }
 
-fn Window.holds(self, key: [Code]) -> Bool {
-  (@after is not some(low) or key > low[..]) and (@ceiling is not some(high) or key < high[..])
+fn is_between(after: Key?, key: [Code], ceiling: Key?) -> Bool {
+  (after is not some(low) or key > low[..]) and (ceiling is not some(high) or key < high[..])
 }
 
+fn Window.holds(self, key: [Code]) -> Bool { is_between(@after, key, @ceiling) }
+
+spec fn Window.count_of(self, key: Key) -> Int { @counts.get(key) else 0 }
+
 pub fn Window.add(edit self, key: [Code], count: Size) {
+  // A group that's still in the window has been in it all along, and has missed none of its rows.
+  claim every group: Key {
+    if @holds(group) {
+      (old self).holds(group)
+        and @count_of(group) == (old self).count_of(group) + if group == key { count } else { 0 }
+    }
+  }
+
   if not @holds(key) { return }
   @counts.get_or_insert(key, 0) += count
 
@@ -30,8 +43,27 @@ pub fn Window.add(edit self, key: [Code], count: Size) {
   if @counts.size - @limit > @limit / 2 { @trim() }
 }
 
+proof fn order_is_transitive(a: [Code], b: [Code], c: [Code]) {
+  claim if a < b and b < c { a < c }
+
+  if a.size > 0 and b.size > 0 and c.size > 0 { order_is_transitive(a[1..], b[1..], c[1..]) }
+}
+
 fn Window.trim(edit self) {
+  claim every group: Key {
+    if @holds(group) {
+      (old self).holds(group) and @count_of(group) == (old self).count_of(group)
+    }
+  }
+
   first_left_out = @counts.keys().sorted()[@limit]
+  prove @holds(first_left_out)
+  prove every group: Key {
+    if @ceiling is some(high) and group < first_left_out { group < high }
+  } by {
+    if @ceiling is some(high) { order_is_transitive(group, first_left_out, high) }
+  }
+
   @counts.retain((key, _) => key < first_left_out)
   @ceiling = first_left_out
 }
