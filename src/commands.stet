@@ -71,9 +71,9 @@ pub fn clear_history(folder: Path) {
   opened.change((edit catalog) => catalog.history.clear())
 }
 
-pub fn sizes(folder: Path) -> Text {
+pub fn sizes(folder: Path, max_unions: Size) -> Text {
   opened = store.open_to_read(folder)
-  report.sizes(opened.catalog, sizing.candidates(opened, opened.catalog.base_pages()))
+  report.sizes(opened.catalog, sizing.candidates(opened, opened.catalog.base_pages(), max_unions))
 }
 
 pub fn allow(folder: Path, size: Str) -> Text {
@@ -86,9 +86,9 @@ pub fn allow(folder: Path, size: Str) -> Text {
     + "The allowance is {allowance.with_noun("page")} of {page_size.with_commas()} bytes.\n"
 }
 
-pub fn plan(folder: Path) -> Text {
+pub fn plan(folder: Path, max_unions: Size) -> Text {
   var opened = store.open_to_edit(folder)
-  picks = planning.make_plan(edit opened)
+  picks = planning.make_plan(edit opened, max_unions)
   report.plan(opened.catalog, picks)
 }
 

@@ -18,7 +18,7 @@ fn files_fit_the_allowance() -> Bool {
 
 fn move_to(allowance: Str) {
   _ = allow("db", allowance)
-  _ = plan("db")
+  _ = plan("db", sizing.usual_max_unions)
   _ = apply("db", none, 1, _ => {})
 }
 

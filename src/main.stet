@@ -9,6 +9,7 @@ import ./history
 import ./picking { SummaryPages }
 import ./problems { Damaged, Refused }
 import ./report
+import ./sizing
 import ./store
 
 // Counts a table's rows, and keeps the summaries that save the most reading.
@@ -22,9 +23,9 @@ type Command =
   | load(file: cli.FileOrDash)  // add the rows of a CSV file, whose first line names its columns
   | count(words: List<Text>, CountOptions)  // count by each COLUMN, where COLUMN=VALUE
   | history(HistoryCommand)  // show or change the record of past questions
-  | sizes  // estimate the size of each summary that could save some reading
+  | sizes(SizingOptions)  // estimate the size of each summary that could save some reading
   | allow(size: Text)  // set the disk allowance for summaries, such as 500K or 2G
-  | plan  // pick the summaries to keep, and plan the move to them
+  | plan(SizingOptions)  // pick the summaries to keep, and plan the move to them
   | apply(ApplyOptions)  // build and drop summaries as planned, from where the move last stopped
   | report  // show the summaries, and the questions that each serves
   | repair  // check each summary against the base table, and drop any that is damaged
@@ -33,6 +34,10 @@ type HistoryCommand =
   | show                       // list the questions, the commonest first
   | add(file: cli.FileOrDash)  // add lines such as `40 term level=graduate`
   | clear                      // forget every question
+
+data SizingOptions {
+  max_unions: Size = sizing.usual_max_unions,  // the most mixes of questions to size
+}
 
 data ApplyOptions {
   steps: Steps?,                                         // stop after this many steps
@@ -51,9 +56,9 @@ fn dispatch(folder: Path, command: Command) {
     :history(:show) => print(history.as_log(store.read(folder)))
     :history(:add(file)) => commands.add_history(folder, file.path())
     :history(:clear) => commands.clear_history(folder)
-    :sizes => print(commands.sizes(folder))
+    :sizes(options) => print(commands.sizes(folder, options.max_unions))
     :allow(size) => print(commands.allow(folder, size))
-    :plan => print(commands.plan(folder))
+    :plan(options) => print(commands.plan(folder, options.max_unions))
     :apply(options) =>
       print(commands.apply(folder, options.steps, options.step_pages, line => print(line)))
     :repair => print(commands.repair(folder))

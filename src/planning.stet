@@ -24,8 +24,8 @@ pub fn pick_targets(
   picks
 }
 
-pub fn make_plan(edit store: Store) -> List<Pick> {
-  estimates = sizing.candidates(store, store.catalog.shelf.allowance)
+pub fn make_plan(edit store: Store, max_unions: Size) -> List<Pick> {
+  estimates = sizing.candidates(store, store.catalog.shelf.allowance, max_unions)
   var catalog = copy store.catalog
   picks = pick_targets(edit catalog, store.catalog.workload(), estimates)
   store.commit(catalog)

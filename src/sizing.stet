@@ -1,10 +1,14 @@
 // Finds the summaries that could be worth keeping, and estimates their sizes.
 import splitmix
+import ./catalog { Catalog }
 import ./columns { Columns }
 import ./pages { Code, Pages }
 import ./picking { Outline }
 import ./sketch { Sketch }
 import ./store { Store }
+
+// This is every set of 12 columns.
+pub const usual_max_unions = 4096
 
 // These two bound the memory that sizing takes.
 const sketches_per_scan = 256
@@ -64,36 +68,59 @@ fn estimate_groups(store: Store, sets: [Columns]) -> List<Size> {
 fn estimate(store: Store, sets: [Columns]) -> List<Outline> {
   var outlines = sets.filter_map(set => store.catalog.known_outline(set))
   unknown = sets.filter(set => not store.catalog.real_sizes.has(set))
-  for part in unknown.chunks(sketches_per_scan) {
-    for at, groups in estimate_groups(store, part) {
-      pages = store.catalog.summary_layout(part[at]).pages_for(groups)
-      outlines.push(Outline { columns: part[at], pages })
-    }
+  if unknown.is_empty() { return outlines }
+  for at, groups in estimate_groups(store, unknown) {
+    pages = store.catalog.summary_layout(unknown[at]).pages_for(groups)
+    outlines.push(Outline { columns: unknown[at], pages })
   }
 
   outlines
 }
 
+// A summary can't have more groups than its columns have combinations of values.
+fn log_of_combinations(catalog: Catalog, columns: Columns) -> F64 {
+  columns.sum(column => F64(catalog.columns[column].value_count).ln())
+}
+
+// Puts the sets that questions need first, and then those that are likely to be smallest.
+fn in_order_of_promise(catalog: Catalog, needs: Set<Columns>, sets: Set<Columns>) -> List<Columns> {
+  ranked = sets.map(set => (not needs.has(set), log_of_combinations(catalog, set), copy set))
+  ranked.sorted_by(entry => (entry.0, entry.1)).map(entry => entry.2)
+}
+
 // Returns the summaries of at most `max_pages` that are smaller than the base table, and whose
 // columns are exactly what some past questions need between them. Any other summary serves the same
 // questions as one of these, and is no smaller.
-pub fn candidates(store: Store, max_pages: Pages) -> List<Outline> {
+//
+// Each question's own summary is always sized. Their unions double with each column of the table,
+// so only `max_unions` of those are.
+pub fn candidates(
+  store: Store,
+  max_pages: Pages,
+  max_unions: Size = usual_max_unions,
+) -> List<Outline> {
   largest = min(max_pages, store.catalog.base_pages() - 1)
   if largest < 1 { return [] }
 
-  needs = store.catalog.workload().demands.map(demand => demand.columns)
-  var found = List<Outline>(), seen = Set.of(needs), unsized = copy needs
-  while not unsized.is_empty() {
+  needs = Set.of(store.catalog.workload().demands.map(demand => demand.columns))
+  var found = List<Outline>(), sized = Set<Columns>(), waiting = needs.keys()
+  while not waiting.is_empty() {
+    sets = waiting.first_items(sketches_per_scan)
+    sized.extend(sets)
+    var later = Set.of(waiting[sets.size..])
+
     // Adding columns never shrinks a summary, so one that's too large isn't widened.
-    small = estimate(store, unsized.take()).filter(outline => outline.pages <= largest)
+    small = estimate(store, sets).filter(outline => outline.pages <= largest)
     for outline in small {
       for need in needs {
         wider = columns.union(outline.columns, need)
-        if seen.add(wider) { unsized.push(wider) }
+        if not sized.has(wider) { later.put(wider) }
       }
     }
 
     found.append(small)
+    waiting = in_order_of_promise(store.catalog, needs, later)
+    waiting.truncate(needs.size + max_unions - sized.size)
   }
 
   found.sorted_by(outline => (outline.columns.size, outline.columns[..]))

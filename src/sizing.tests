@@ -31,3 +31,20 @@ test "no summary is smaller than a table of one page or none" with scenarios {
     expect run("sizes") == "No summary would save any reading.\n"
   })
 }
+
+test "if not every union is sized, the smallest are, along with each question's own"
+    with scenarios {
+  with_campus(() => {
+    run("history add -", "1 department\n1 term\n1 level\n1 residency\n")
+    expect run("sizes --max-unions 2") == """
+      Summary             Pages
+      (term)                  1
+      (department)            1
+      (level)                 1
+      (residency)             1
+      (term, level)           1
+      (level, residency)      1
+
+      """
+  })
+}
