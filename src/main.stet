@@ -6,7 +6,6 @@ import ./building
 import ./catalog { Catalog }
 import ./commands { CountOptions }
 import ./history
-import ./picking { SummaryPages }
 import ./problems { Damaged, Refused }
 import ./report
 import ./sizing
@@ -40,11 +39,12 @@ data SizingOptions {
 }
 
 data ApplyOptions {
-  steps: Steps?,                                         // stop after this many steps
-  step_pages: SummaryPages = building.usual_step_pages,  // the most pages that a step writes
+  steps: Steps?,                                      // stop after this many steps
+  step_pages: StepPages = building.usual_step_pages,  // the most pages that a step writes
 }
 
 type Steps = Int where it >= 1
+type StepPages = Int where 1 <= it < 1 << 51
 
 Options is cli.Cli { folder as "STORE", command as "COMMAND" }
 

@@ -1,6 +1,63 @@
 #!/bin/sh
-# Runs the built program, $PROGRAM, from an empty folder.
+# Takes the built program, $PROGRAM, through a million rows, with real kills and real concurrency.
 set -eu
 
+demo=$(dirname "$0")/../demo
+allowance=$((600 * 1024))
+
+fail() { echo "$1"; exit 1; }
+
+expect_files_to_fit() {
+  used=$(cat db/summary-* 2> /dev/null | wc -c)
+  [ "$used" -le "$allowance" ] || fail "the summaries take $used bytes of $allowance"
+}
+
+# Compares a count with what sort and uniq make of these fields of the CSV.
+expect_count() {
+  fields=$1
+  shift
+  tail -n +2 rows.csv | cut -d, -f"$fields" | LC_ALL=C sort | uniq -c |
+    awk '{ print $2 "," $1 }' > expected
+  for source in "" --base; do
+    "$PROGRAM" db count "$@" --no-record $source > answer
+    tail -n +2 answer | cmp - expected || fail "count $* $source is wrong"
+  done
+}
+
+sh "$demo/enrollments.sh" 1000000 > rows.csv
 "$PROGRAM" db create term department level residency
-"$PROGRAM" db report | grep -q 'term, department, level, residency'
+"$PROGRAM" db load rows.csv
+"$PROGRAM" db history add "$demo/questions.log"
+"$PROGRAM" db allow "$allowance"
+"$PROGRAM" db plan
+
+for delay in 0.05 0.1 0.15 0.2 0.25 0.3; do
+  timeout -s KILL "$delay" "$PROGRAM" db apply --step-pages 4 || [ $? = 137 ]
+  expect_files_to_fit
+done
+
+# These take turns with the rest of the move, and none of them is lost from the history.
+counters=
+for n in 1 2 3 4; do
+  "$PROGRAM" db count residency > "answer$n" &
+  counters="$counters $!"
+done
+"$PROGRAM" db apply
+for counter in $counters; do wait "$counter"; done
+"$PROGRAM" db count residency --base --no-record > expected
+for n in 1 2 3 4; do cmp expected "answer$n"; done
+"$PROGRAM" db history show | grep -qx '4 residency' || fail "a count wasn't recorded"
+
+expect_files_to_fit
+"$PROGRAM" db count term department --explain --no-record 2>&1 > /dev/null |
+  grep -qF 'of (term, department)' || fail "the summary wasn't used"
+expect_count 2,3 term department
+expect_count 2,3,4 term department level
+expect_count 4,5 level residency
+expect_count 2-5 term department level residency
+[ "$("$PROGRAM" db repair)" = "Every summary matches the base table." ] || fail "a summary is wrong"
+
+allowance=$((100 * 1024))
+"$PROGRAM" db allow "$allowance"
+expect_files_to_fit
+expect_count 2,3,4 term department level
