@@ -9,7 +9,10 @@
   estimate, its real size is measured, and the picks are made again with that size.
 - **Is "each possible summary" every set of columns?** Only the sets that are exactly what some past
   questions need between them are sized. Any other set serves the same questions as one of those,
-  and is no smaller.
+  and is no smaller. Those sets double with each column, so beyond each question's own, only 4,096
+  are sized, the likely smallest first. That's all of them up to 12 columns. `--max-unions` raises it.
+- **Does the allowance cover anything but summaries?** No. It counts the bytes of the `summary-*`
+  files, and not the base table, the lists of values or the catalog.
 
 ## Rules that must always hold
 1. Finished and half-built summaries together never take more disk than the allowance, even for a
@@ -20,3 +23,25 @@
 5. A summary is built from the smallest suitable one that's already finished, and a half-built one
    is never read for a count or a build.
 6. A crash loses no loaded row and no finished step, and the move carries on from where it stopped.
+
+## Other rules
+- A question costs all the pages of what it reads, whatever its filters' values, so the history
+  doesn't keep those. Old questions weigh as much as new ones.
+- Of two summaries that save the same per page, the one that saves more in all is picked, and then
+  the one with fewer columns. A pick stays even if later picks take over all of its questions.
+- Estimates are exact up to 8,192 groups. A size that's been built or measured replaces its estimate
+  until the next load, so a second `plan` may differ a little from the first.
+- Wider summaries are built first, one at a time. An unwanted summary is dropped when its room is
+  needed, or else at the end of the move.
+- A new store's allowance is 0. K, M and G are powers of 1,024, and a part of a page is dropped.
+- Changing the allowance ends the move. Lowering it also drops what's half-built, and if the rest
+  don't fit, keeps those that would be picked under the new allowance.
+- Commands on one store take turns, so a count waits for a running `apply` or `load`.
+- A count that can't be recorded, as on a full disk, fails. `--no-record` needs no write access.
+- A damaged summary fails the count, and isn't passed over in silence. `repair` drops it.
+- Loading a file twice adds its rows twice. After a load that was interrupted or exited with 3,
+  `report` shows whether they were added.
+- Values are compared and sorted as bytes, and may be empty. A CSV file's blank lines are skipped.
+- A table's columns are fixed. There are at most 1,000, so that a record fits in a page, and a name
+  can't be blank, or have `=` or a control character.
+- A question can be recorded up to a trillion times. In a log, a line that starts with # is skipped.
