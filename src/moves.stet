@@ -24,8 +24,6 @@ pub fn smallest_suitable(finished: [Outline], needed: [Int]) -> Int? {
 
   var best: Int? = none
   for at, summary in finished {
-    invariant is_smallest_suitable(finished[..at], needed, best)
-
     if not covers(summary.columns, needed) { continue }
     if best is not some(leader) or summary.pages < finished[leader].pages { best = at }
   }

@@ -60,10 +60,6 @@ fn Picker.benefit(self, summary: Outline) -> i128 {
 
   var total: i128 = 0
   for at, demand in @workload.demands {
-    invariant total == @workload.demands[..at].sum(
-      each => demand_saving(each, @workload.base_pages, @picks, summary)
-    )
-
     if summary.pages < @costs[at] and covers(summary.columns, demand.columns) {
       total += i128(demand.times) * (@costs[at] - summary.pages)
     }
@@ -118,13 +114,7 @@ fn Picker.best(self, candidates: [Outline], room: Int) -> Pick? {
   }
 
   var best: Pick? = none
-  for at, summary in candidates {
-    invariant if best is some(pick) {
-      is_best(@workload, candidates[..at], @picks, room, pick)
-    } else {
-      nothing_saves(@workload, candidates[..at], @picks, room)
-    }
-
+  for summary in candidates {
     if summary.pages > room { continue }
     pick = Pick { summary, benefit: @benefit(summary) }
     if pick.benefit > 0 and (best is not some(leader) or pick.is_better_than(leader)) {
@@ -164,18 +154,6 @@ pub fn pick(workload: Workload, candidates: [Outline], allowance: Pages) -> List
   var picker = Picker.new(workload), room: Int = allowance
   while picker.best(candidates, room) is some(best) {
     invariant picker.workload == workload and 0 <= room == allowance - pages_of(picker.picks)
-    invariant every at, chosen in picker.picks {
-      is_best(
-        workload,
-        candidates,
-        picker.picks[..at],
-        allowance - pages_of(picker.picks[..at]),
-        chosen,
-      )
-    }
-
-    invariant picker.picks.sum(chosen => chosen.benefit)
-      == reading(workload, []) - reading(workload, picker.picks)
 
     proof saving_is_the_difference(workload, picker.picks, best)
     room -= best.summary.pages

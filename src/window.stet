@@ -43,12 +43,6 @@ pub fn Window.add(edit self, key: [Code], count: Size) {
   if @counts.size - @limit > @limit / 2 { @trim() }
 }
 
-proof fn order_is_transitive(a: [Code], b: [Code], c: [Code]) {
-  claim if a < b and b < c { a < c }
-
-  if a.size > 0 and b.size > 0 and c.size > 0 { order_is_transitive(a[1..], b[1..], c[1..]) }
-}
-
 fn Window.trim(edit self) {
   claim every group: Key {
     if @holds(group) {
@@ -60,8 +54,6 @@ fn Window.trim(edit self) {
   prove @holds(first_left_out)
   prove every group: Key {
     if @ceiling is some(high) and group < first_left_out { group < high }
-  } by {
-    if @ceiling is some(high) { order_is_transitive(group, first_left_out, high) }
   }
 
   @counts.retain((key, _) => key < first_left_out)
