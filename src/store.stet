@@ -113,14 +113,16 @@ pub fn Store.write_rows(self, id: FileId, pages: [u8]) {
 
 // Writes the last pages of a summary's file, and commits the catalog that has that summary. The
 // file ends exactly where the catalog's shelf says, so it's within the allowance.
-//
-// An interrupted step may have left some of these pages. Writing them again does no harm.
 pub fn Store.commit_summary_pages(edit self, take catalog: Catalog, summary: Summary, pages: [u8]) {
   require catalog.shelf.all().has(summary), pages.size <= summary.pages * page_size
 
   start = summary.pages * page_size - pages.size
   file = @folder.open_to_write(summary.file.id.name(), create: start == 0)
   if file.size() < start { fail @damaged(summary.file.id) }
+
+  // An interrupted step may have left some pages. If its sync failed, writing over them wouldn't
+  // make them durable, so they're cut off first.
+  file.resize(start)
   file.write_at(start, pages)
   file.sync()
   @commit(catalog)

@@ -75,3 +75,10 @@ test "whatever fails, a command happens completely or not at all" with scenarios
   command = each(Command.count, :load_rows, :add_log, :raise, :replan, :finish_one)
   in_the_middle_of_a_move(() => check_all_or_nothing(command.arguments, reads: reads))
 }
+
+test "a step that's taken again after a failed sync survives a power cut" with scenarios {
+  faults = "error(Disk.sync_yielding, 2, failed(other)), late_power_loss(after_failed_sync, 1)"
+  in_the_middle_of_a_move(() => {
+    check_all_or_nothing(Command.finish_one.arguments, reads: reads, replay: faults)
+  })
+}
