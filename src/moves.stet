@@ -32,6 +32,8 @@ pub fn smallest_suitable(finished: [Outline], needed: [Int]) -> Int? {
 }
 
 fn includes(summaries: [Outline], columns: Columns) -> Bool {
+  claim result == any summary in summaries { summary.columns == columns }
+
   summaries.any(summary => summary.columns == columns)
 }
 
