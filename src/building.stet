@@ -58,6 +58,13 @@ fn encode(file: PageFile, batch: Batch) -> List<u8> {
 }
 
 fn build_step(edit store: Store, target: Outline, step_pages: SummaryPages) -> Progress {
+  // A build reads nothing but the smallest suitable finished summary, or else the base table.
+  claim before Store.scan(scanned, read, _, _) {
+    scanned.catalog.is_best_source(read, target.columns)
+  }
+
+  claim never uses files except [Store.scan, Store.commit, Store.commit_summary_pages]
+
   var catalog = copy store.catalog
   resumed = store.catalog.shelf.half_built
   var file = if resumed is some(half) {

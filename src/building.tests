@@ -43,6 +43,29 @@ test "a new plan builds from the old summaries, and then drops them" with scenar
   })
 }
 
+// Each of these has the column term: the base table, (term, department, level), which takes 2
+// pages, and (term, residency), which takes 1.
+const sources_of_term: List<Text> = ["rows-1", "summary-7", "summary-8"]
+
+test "a build reads the source that it names, and no other" with scenarios {
+  with_plan(() => {
+    run("apply")
+    answer = run("count term --base")
+    run("history clear")
+    run("history add -", "5 term")
+    run("allow 20K")
+    run("plan")
+    damaged = sources_of_term[each(0..3)]
+    flip_a_bit(damaged)
+    if damaged == "summary-8" {
+      expect_damage("apply", damaged)
+    } else {
+      expect run("apply").starts_with("Built (term) from (term, residency): 1 page.\n")
+      expect run("count term") == answer
+    }
+  })
+}
+
 test "loading rows drops every summary and the plan" with scenarios {
   with_plan(() => {
     run("apply --steps 2 --step-pages 1")

@@ -87,19 +87,32 @@ pub fn Source.pages(self) -> Int { @files.sum(file => Int(file.pages())) }
 
 pub fn Catalog.base_source(self) -> Source { Source { files: @base } }
 
-// Returns the smallest finished summary that has the `needed` columns, or else the base table.
+// Says that `files` are those of the smallest finished summary that has the `needed` columns, or
+// the base table's if there's none.
+pub spec fn Catalog.is_best_source(self, files: [PageFile], needed: [Int]) -> Bool {
+  if every summary in @shelf.finished { not covers(summary.file.columns, needed) } {
+    return files == @base
+  }
+
+  any chosen in @shelf.finished {
+    files == [chosen.file]
+      and covers(chosen.file.columns, needed)
+      and every other in @shelf.finished {
+        if covers(other.file.columns, needed) { chosen.pages <= other.pages }
+      }
+  }
+}
+
 pub fn Catalog.source_for(self, needed: [Int]) -> Source {
-  claim if result.summary is none {
-    result.files == @base
-      and every summary in @shelf.finished { not covers(summary.file.columns, needed) }
-  } else {
+  claim @is_best_source(result.files, needed)
+
+  // It's named after what's read.
+  claim if result.summary is some(named) {
     any chosen in @shelf.finished {
-      result.files == [chosen.file]
-        and covers(chosen.file.columns, needed)
-        and every other in @shelf.finished {
-          if covers(other.file.columns, needed) { chosen.pages <= other.pages }
-        }
+      result.files == [chosen.file] and named == chosen.file.columns
     }
+  } else {
+    every summary in @shelf.finished { not covers(summary.file.columns, needed) }
   }
 
   at = moves.smallest_suitable(@shelf.holdings().finished, needed) else return @base_source()

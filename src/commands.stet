@@ -14,7 +14,7 @@ import ./problems { Refused }
 import ./questions
 import ./report
 import ./sizing
-import ./store
+import ./store { Store }
 
 pub fn load(folder: Path, file: Path?) -> Text {
   var opened = store.open_to_edit(folder)
@@ -37,6 +37,14 @@ pub data CountOptions {
 pub CountOptions is cli.Cli
 
 pub fn count(folder: Path, words: [Text], options: CountOptions) -> Text {
+  claim before Store.scan(scanned, read, needed, _) {
+    if options.base {
+      read == scanned.catalog.base
+    } else {
+      scanned.catalog.is_best_source(read, needed)
+    }
+  }
+
   var opened = if options.no_record {
     store.open_to_read(folder)
   } else {

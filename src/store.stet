@@ -137,6 +137,10 @@ pub fn Store.has_pages(self, id: FileId, first: Pages, pages: [u8]) -> Bool {
 // Calls `visit` for each record of these files, with its codes for the `needed` columns, and its
 // count.
 pub fn Store.scan<E>(self, source: [PageFile], needed: [Int], visit: fn([Code], Size) fails E) {
+  claim before io.Folder.open(_, name) {
+    any file in source { name == file.id.name() }
+  }
+
   for file in source {
     positions = columns.positions(file.columns, needed)
     per_page = file.layout.records_per_page()
