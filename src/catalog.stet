@@ -3,7 +3,7 @@ import bytes { Bytes }
 import crc
 import ./columns { Columns, covers }
 import ./files { FileId, FileKind, PageFile }
-import ./history { History }
+import ./history { History, Shape, Times }
 import ./moves { Forecast, Step }
 import ./pages { Layout, Pages, max_columns }
 import ./picking { Demand, Outline, SummaryPages, Workload }
@@ -72,10 +72,38 @@ pub fn Catalog.known_outline(self, columns: Columns) -> Outline? {
   Outline { columns, pages: try @real_sizes.get(columns) }
 }
 
+// How often the questions that need just these columns were asked.
+spec fn times_needed(asked: [MapEntry<Shape, Times>], needed: Columns) -> Int {
+  asked.sum(entry => if entry.key.needs() == needed { entry.value } else { 0 })
+}
+
 // Merges the past questions that need the same columns.
 pub fn Catalog.workload(self) -> Workload {
+  // Each time that a question was asked counts once, under the columns that it needs.
+  claim every shape, _ in @history {
+    any demand in result.demands { demand.columns == shape.needs() }
+  }
+
+  claim result.demands.all_distinct(demand => demand.columns)
+  claim every demand in result.demands {
+    demand.times == times_needed(@history.entry_list(), demand.columns)
+  }
+
+  claim result.base_pages == @base_pages()
+
   var times = Map<Columns, Int>()
-  for shape, count in @history { times.get_or_insert(shape.needs(), 0) += count }
+  spec asked = @history.entry_list()
+  spec var done = 0
+  for shape, count in @history {
+    invariant 0 <= done <= asked.size and _rest.entry_list() == asked[done..]
+    invariant every needed: Columns {
+      (times.get(needed) else 0) == times_needed(asked[..done], needed)
+    }
+
+    times.get_or_insert(shape.needs(), 0) += count
+    spec done += 1
+  }
+
   demands = times.map((columns, total) => Demand { columns, times: total })
   Workload { demands, base_pages: @base_pages() }
 }
@@ -122,7 +150,9 @@ pub fn Catalog.source_for(self, needed: [Int]) -> Source {
 
 // New rows leave every summary out of date, along with the sizes that the plan rests on.
 pub fn Catalog.add_rows(edit self, take file: PageFile) {
+  claim @base == old @base + [file]
   claim @shelf.finished.is_empty() and @shelf.half_built is none
+  claim @real_sizes.is_empty() and @plan is none
 
   @base.push(file)
   @shelf.clear()

@@ -51,12 +51,14 @@ pub const few_rows = """
   fall,math,graduate,local
   """
 
-// Rows with 12 terms, 40 departments, 3 levels and 5 residencies.
-pub fn campus_rows(count: Int, seed: Int = 1) -> List<List<Text>> {
+pub const names: List<Text> = ["term", "department", "level", "residency"]
+
+// Rows with 12 terms, 3 levels and 5 residencies.
+pub fn campus_rows(count: Int, seed: Int = 1, departments: Int = 40) -> List<List<Text>> {
   var rng = random.new(seed)
   List.filled_by(count, _ => [
     "t{rng.below(12)}",
-    "d{rng.below(40)}",
+    "d{rng.below(departments)}",
     "l{rng.below(3)}",
     "r{rng.below(5)}",
   ])

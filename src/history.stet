@@ -14,7 +14,13 @@ pub data Shape { by: Columns, filtered: Columns }
 
 pub type History = Map<Shape, Times>
 
-pub fn Shape.needs(self) -> Columns { columns.union(@by, @filtered) }
+pub fn Shape.needs(self) -> Columns {
+  claim every column: Int {
+    result.has(column) == (@by.has(column) or @filtered.has(column))
+  }
+
+  columns.union(@by, @filtered)
+}
 
 // The shape as it would be typed, with a ? for each filter's values.
 pub fn Shape.words(self, catalog: Catalog) -> List<Text> {

@@ -1,6 +1,6 @@
 import server/scenarios { run_command }
 import ./helpers {
-  as_csv, campus_rows, plan_with_wrong_estimates, run, summary_pages_on_disk, with_machine,
+  as_csv, campus_rows, names, plan_with_wrong_estimates, run, summary_pages_on_disk, with_machine,
   with_store,
 }
 
@@ -11,8 +11,6 @@ test "help is printed, and a wrong command line exits with 2" with scenarios {
     expect run_command("db apply --step-pages 0").exit_code == 2
   })
 }
-
-const names: List<Text> = ["term", "department", "level", "residency"]
 
 // How a question uses a column. A filter keeps the values numbered 1 and 2.
 type Use = unused | split | filtered | both

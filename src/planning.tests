@@ -1,6 +1,7 @@
 import server/scenarios
 import ./helpers {
-  campus_log, expect_refusal, run, summary_pages_on_disk, with_campus, with_plan, with_store,
+  as_csv, campus_log, campus_rows, expect_refusal, names, run, summary_pages_on_disk, with_campus,
+  with_plan, with_store,
 }
 
 test "the allowance is rounded down to whole pages" with scenarios {
@@ -67,5 +68,123 @@ test "a new allowance ends the move, and a lower one drops what's half-built" wi
     run("allow {size}")
     expect summary_pages_on_disk() == pages_left
     expect run("apply") == "There's no move to make. `plan` starts one.\n"
+  })
+}
+
+test "questions that need the same columns add up" with scenarios {
+  with_campus(() => {
+    run("history add -", "3 term level\n4 term level=l1\n6 department residency\n")
+    run("allow 4K")
+    expect printed_picks(run("plan")) == ["(term, level) 1 49"]
+  })
+}
+
+test "a plan after a load doesn't rest on the old table's sizes" with scenarios {
+  with_campus(() => {
+    run("history add -", "1 department level")
+    run("allow 1M")
+    expect printed_picks(run("plan")) == ["(department, level) 1 7"]
+    run("apply")
+    run("load -", as_csv(wide_rows))
+    expect printed_picks(run("plan")) == ["(department, level) 2 14"]
+  })
+}
+
+// Returns each pick's columns, pages and benefit, as in "(term, level) 1 49".
+fn printed_picks(plan: Str) -> List<Text> {
+  plan.cut_text("Steps to come").0.lines().filter_map(line => {
+    (label, numbers) = (try line.cut('(').1).cut(')')
+    [pages, benefit, _] = (try numbers).words().list() else panic("a pick has three numbers")
+    "({label}) {pages} {benefit.replace(",", "")}"
+  })
+}
+
+// What follows is a model of `plan`, with none of the engine's code. It sizes every set of columns,
+// and not just the unions. Bit n of a set stands for column n.
+type ColumnSet = Int where 0 <= it < 16
+
+fn members(set: Int) -> List<Int> { [0, 1, 2, 3].filter(column => ((set >> column) & 1) == 1) }
+
+// The departments take two bytes, and the summaries take from 1 page to more than the table's 8.
+const wide_rows = campus_rows(6000, seed: 2, departments: 300)
+const wide_table_pages = 8
+
+const wide_summary_pages = model_sizes()
+
+// Returns the pages of each set's summary. A row is packed into a number, with 12 bits for a cell.
+fn model_sizes() -> List<Int> {
+  packed = wide_rows.map(row => {
+    members(15).sum(column => (row[column][1..].to_int() else panic("as in d17")) << (12 * column))
+  })
+
+  List.filled_by(16, set => {
+    mask = members(set).sum(column => 0xfff << (12 * column))
+    groups = Set.of(packed.map(row => row & mask)).size
+    record_bytes = members(set).sum(column => if column == 1 { 2 } else { 1 }) + 2
+    groups.ceil_div(4092 / record_bytes)
+  })
+}
+
+// A question splits by the columns that it needs, apart from those that it filters on.
+data PastQuestion { needs: ColumnSet, filters: ColumnSet, times: Int where 1 <= it <= 50 }
+
+fn PastQuestion.line(self) -> Text {
+  words = members(@needs).map(column => {
+    if members(@filters).has(column) { " {names[column]}=x" } else { " {names[column]}" }
+  })
+
+  "{@times}{words.join("")}\n"
+}
+
+fn model_reading(history: [PastQuestion], kept: [Int]) -> Int {
+  history.sum(question => {
+    var pages = wide_table_pages
+    for set in kept {
+      if (set & question.needs) == question.needs { pages = min(pages, wide_summary_pages[set]) }
+    }
+
+    question.times * pages
+  })
+}
+
+// Returns each pick's columns and benefit.
+fn model_picks(history: [PastQuestion], allowance: Int) -> List<(Int, Int)> {
+  var picks = List<(Int, Int)>()
+  loop {
+    kept = picks.map(pick => pick.0)
+    room = allowance - kept.sum(set => wide_summary_pages[set])
+    best = List
+      .filled_by(16, set => {
+        (set, model_reading(history, kept) - model_reading(history, kept + [set]))
+      })
+      .filter(((set, saved)) => saved > 0 and wide_summary_pages[set] <= room)
+      .min_by(((set, saved)) => {
+        (-F64(saved) / F64(wide_summary_pages[set]), -saved, members(set).size, members(set))
+      })
+
+    picks.push(best else return picks)
+  }
+}
+
+type Allowance = Int where 1 <= it <= 24
+
+test "a plan matches a model that's given the history and the rows, and is what gets built" (
+  history: [PastQuestion; 8],
+  allowance: Allowance,
+) with scenarios {
+  set_time_limit(120s)
+  with_store(() => {
+    run("load -", as_csv(wide_rows))
+    run("history add -", history.map(question => question.line()).join(""))
+    run("allow {allowance * 4}K")
+    picks = model_picks(history, allowance)
+    expect printed_picks(run("plan")) == picks.map(((set, saved)) => {
+      "({members(set).map(column => names[column]).join(", ")}) {wide_summary_pages[set]} {saved}"
+    })
+
+    run("apply")
+    kept = picks.map(pick => pick.0)
+    expect summary_pages_on_disk() == kept.sum(set => wide_summary_pages[set])
+    expect run("report").contains("Page reads: {model_reading(history, kept).with_commas()} to")
   })
 }
