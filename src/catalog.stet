@@ -5,7 +5,7 @@ import ./columns { Columns, covers }
 import ./files { FileId, FileKind, PageFile }
 import ./history { History, Shape, Times }
 import ./moves { Forecast, Step }
-import ./pages { Layout, Pages, max_columns }
+import ./pages { Layout, Pages, fits, max_columns }
 import ./picking { Demand, Outline, SummaryPages, Workload }
 import ./planning { Plan }
 import ./problems { Refused }
@@ -64,6 +64,13 @@ pub fn Catalog.rows(self) -> Size { @base.sum(file => Int(file.records)) }
 pub fn Catalog.base_pages(self) -> Pages { @base.sum(file => Int(file.pages())) }
 
 pub fn Catalog.summary_layout(self, columns: Columns) -> Layout {
+  // There's room for the code of each of the table's values, and for a group that has every row.
+  claim result.code_widths.size == columns.size and every at, column in columns {
+    fits(@columns[column].value_count - 1, result.code_widths[at])
+  }
+
+  claim fits(@base.sum(file => file.records), result.count_width)
+
   Layout.for_groups(columns.map(column => @columns[column].value_count), @rows())
 }
 

@@ -66,3 +66,33 @@ test "a count reads the smallest finished summary that has its columns" with sce
     expect what_is_read("term --base") == "Read 8 pages of the base table.\n"
   })
 }
+
+// Expects a question to be answered in this way by the base table, and by a summary that's built
+// for it.
+fn expect_from_both(question: Str, summary: Str, answer: Str) {
+  expect run("count {question}") == answer
+  run("allow 1M")
+  run("plan")
+  run("apply")
+  outcome = run_command("db count {question} --explain")
+  expect outcome.stdout == answer and outcome.stderr.ends_with("of {summary}.\n")
+}
+
+test "a summary keeps a column's values apart, however many there are" with scenarios {
+  with_store(() => {
+    departments = List.filled_by(each(256, 257, 1000), n => "d{n.zero_pad(3)}")
+    rows = departments.map(name => "fall,{name},phd,local\n").join("")
+    run("load -", header + rows.repeat(6))
+    lines = departments.map(name => "{name},6\n").join("")
+    expect_from_both("department", "(department)", "department,count\n{lines}")
+  })
+}
+
+test "a summary's group can have every row of every load" with scenarios {
+  set_time_limit(120s)
+  with_store(() => {
+    rows = each(255, 256, 65_535, 65_536)
+    for part in [rows - 1, 1] { run("load -", header + "fall,art,phd,local\n".repeat(part)) }
+    expect_from_both("term", "(term)", "term,count\nfall,{rows}\n")
+  })
+}

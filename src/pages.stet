@@ -28,18 +28,37 @@ pub data Layout { code_widths: List<CodeWidth>, count_width: CountWidth }
 // A page's place. It's part of the checksum, so that a page in the wrong place counts as damaged.
 pub data PageAddress { file: Int, number: Int }
 
-fn bytes_for(largest: Size) -> Int { max(largest.bit_width().ceil_div(8), 1) }
+// Says that `width` bytes can hold this number.
+pub spec fn fits(number: Int, width: Int) -> Bool { width >= 0 and number < 1 << (8 * width) }
+
+fn bytes_for(largest: Size) -> Int {
+  claim 1 <= result <= 8 and fits(largest, result)
+
+  max(largest.bit_width().ceil_div(8), 1)
+}
+
+// Says that each column's width holds its highest code.
+pub spec fn codes_fit(value_counts: [Size], widths: [CodeWidth]) -> Bool {
+  widths.size == value_counts.size
+    and every at, values in value_counts { fits(values - 1, widths[at]) }
+}
 
 fn code_widths(value_counts: [Size]) -> List<CodeWidth> {
+  claim codes_fit(value_counts, result)
+
   value_counts.map(values => CodeWidth(bytes_for(max(values - 1, 0))))
 }
 
 // `value_counts` says how many different values each column has.
 pub fn Layout.for_rows(value_counts: [Size]) -> Layout {
+  claim codes_fit(value_counts, result.code_widths)
+
   Layout { code_widths: code_widths(value_counts), count_width: 0 }
 }
 
 pub fn Layout.for_groups(value_counts: [Size], table_rows: Size) -> Layout {
+  claim codes_fit(value_counts, result.code_widths) and fits(table_rows, result.count_width)
+
   Layout { code_widths: code_widths(value_counts), count_width: bytes_for(table_rows) }
 }
 

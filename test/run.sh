@@ -61,3 +61,14 @@ allowance=$((100 * 1024))
 "$PROGRAM" db allow "$allowance"
 expect_files_to_fit
 expect_count 2,3,4 term department level
+
+# A column with over 65,536 values takes three bytes, and its summary takes several steps.
+awk 'BEGIN { print "student,term"; for (n = 0; n < 280000; n++) print "s" n % 70000 ",t" n % 3 }' > rows.csv
+rm -r db
+"$PROGRAM" db create student term
+"$PROGRAM" db load rows.csv
+echo "1 student" | "$PROGRAM" db history add -
+"$PROGRAM" db allow 1M
+"$PROGRAM" db plan
+"$PROGRAM" db apply --step-pages 16 | grep -F 'Built (student)' || fail "the summary wasn't built"
+expect_count 1 student
