@@ -58,6 +58,8 @@ fn encode(file: PageFile, batch: Batch) -> List<u8> {
 }
 
 fn build_step(edit store: Store, target: Outline, step_pages: SummaryPages) -> Progress {
+  proved require store.catalog.shelf.has_room_for(target.pages)
+
   // A build reads nothing but the smallest suitable finished summary, or else the base table.
   claim before Store.scan(scanned, read, _, _) {
     scanned.catalog.is_best_source(read, target.columns)
@@ -88,7 +90,7 @@ fn build_step(edit store: Store, target: Outline, step_pages: SummaryPages) -> P
     return :outgrew(target, real.pages)
   }
 
-  summary = Summary { file, pages: file.pages() }
+  summary = Summary.new(file)
   if batch.resume_after() is some(last_group) {
     catalog.shelf.pause(summary, last_group)
     store.commit_summary_pages(catalog, summary, new_pages)

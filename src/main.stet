@@ -9,7 +9,19 @@ import ./history
 import ./problems { Damaged, Refused }
 import ./report
 import ./sizing
-import ./store
+import ./store { Store }
+
+// Only `commit_summary_pages` writes to a summary's file, so its claims cover every command.
+claim never uses files except [
+  files.read,
+  store.create,
+  store.open_to_read,
+  store.open_to_edit,
+  Store.commit,
+  Store.write_values,
+  Store.write_rows,
+  Store.commit_summary_pages,
+]
 
 // Counts a table's rows, and keeps the summaries that save the most reading.
 data Options {

@@ -7,7 +7,20 @@ import ./pages { Code, Pages }
 import ./picking { Outline, SummaryPages }
 
 // A summary's file has a record for each group, in the order of the groups' codes.
-pub data Summary { file: PageFile, pages: SummaryPages }
+pub type Summary { pub readonly file: PageFile, pub readonly pages: SummaryPages }
+  // The pages that count against the allowance are those that the file's records fill.
+  claim (@pages - 1) * @file.layout.records_per_page()
+    < @file.records
+    <= @pages * @file.layout.records_per_page()
+
+pub Summary is Bytes
+pub Summary is Equal
+
+pub fn Summary.new(take file: PageFile) -> Summary {
+  claim result.file == file
+
+  Summary { file, pages: file.pages() }
+}
 
 pub fn Summary.outline(self) -> Outline { Outline { columns: @file.columns, pages: @pages } }
 
@@ -33,6 +46,11 @@ pub fn Shelf.used_pages(self) -> Int { @finished_pages() + (@half_built?.summary
 // Returns the finished summaries and the half-built one.
 pub fn Shelf.all(self) -> List<Summary> {
   if @half_built is some(half) { @finished + [half.summary] } else { @finished }
+}
+
+// Says that a build may take this many pages. It takes the place of what's half-built.
+pub spec fn Shelf.has_room_for(self, pages: Int) -> Bool {
+  @finished.sum(summary => summary.pages) + pages <= @allowance
 }
 
 pub fn Shelf.holdings(self) -> Holdings {

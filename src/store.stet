@@ -115,6 +115,29 @@ pub fn Store.write_rows(self, id: FileId, pages: [u8]) {
 // file ends exactly where the catalog's shelf says, so it's within the allowance.
 pub fn Store.commit_summary_pages(edit self, take catalog: Catalog, summary: Summary, pages: [u8]) {
   require catalog.shelf.all().has(summary), pages.size <= summary.pages * page_size
+  proved require @catalog.shelf.has_room_for(summary.pages)
+
+  // The file never reaches past what the saved allowance leaves beside the finished summaries.
+  claim before io.File.write_at(_, at, written) {
+    (old self).catalog.shelf.has_room_for((at + written.size).ceil_div(page_size))
+  }
+
+  claim before io.File.resize(_, size) {
+    (old self).catalog.shelf.has_room_for(size.ceil_div(page_size))
+  }
+
+  claim never uses files except [
+    files.read,
+    io.Folder.open_to_write,
+    io.File.resize,
+    io.File.write_at,
+    io.File.sync,
+    Store.commit,
+  ]
+
+  // The pages are synced before the catalog names them.
+  claim before io.File.write_at(_, _, _) { not io.File.sync called }
+  claim before Store.commit(_, _) { io.File.sync returned _ }
 
   start = summary.pages * page_size - pages.size
   file = @folder.open_to_write(summary.file.id.name(), create: start == 0)

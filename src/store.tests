@@ -82,3 +82,18 @@ test "a step that's taken again after a failed sync survives a power cut" with s
     check_all_or_nothing(Command.finish_one.arguments, reads: reads, replay: faults)
   })
 }
+
+// The first release wrote this store. Row n of its 4,400 has term n % 11 and department n % 100.
+// The summary (term) is finished, and (term, department) is half-built.
+const first_store = embed "first_store/"
+
+test "a store from the first release still reads, and its move resumes" with scenarios {
+  with_machine(() => {
+    for (name, contents) in first_store { write_file("db/{name}", contents) }
+    expect run("count term term=t3") == "term,count\nt3,400\n"
+    expect run("apply")
+      == "Built (term, department) from the base table: 2 pages.\nThe move is over.\n"
+    expect run("count term=t3 department=d7") == "count\n4\n"
+    expect run("repair") == "Every summary matches the base table.\n"
+  })
+}
