@@ -58,7 +58,10 @@ fn encode(file: PageFile, batch: Batch) -> List<u8> {
 }
 
 fn build_step(edit store: Store, target: Outline, step_pages: SummaryPages) -> Progress {
-  proved require store.catalog.shelf.has_room_for(target.pages)
+  proved require store.catalog.may_build(target.columns, target.pages)
+  proved require if store.catalog.shelf.half_built is some(half) {
+    half.summary.file.columns == target.columns
+  }
 
   // A build reads nothing but the smallest suitable finished summary, or else the base table.
   claim before Store.scan(scanned, read, _, _) {
@@ -92,14 +95,12 @@ fn build_step(edit store: Store, target: Outline, step_pages: SummaryPages) -> P
 
   summary = Summary.new(file)
   if batch.resume_after() is some(last_group) {
-    catalog.shelf.pause(summary, last_group)
+    catalog.pause_build(summary, last_group)
     store.commit_summary_pages(catalog, summary, new_pages)
     return :wrote(target, summary.pages, source.summary)
   }
 
-  catalog.shelf.finish(summary)
-  catalog.real_sizes[target.columns] = summary.pages
-  catalog.close_finished_plan()
+  catalog.finish_build(summary)
   store.commit_summary_pages(catalog, summary, new_pages)
   :finished(summary.outline(), source.summary)
 }
@@ -133,10 +134,7 @@ pub fn drop_damaged(edit store: Store) -> List<Columns> {
 }
 
 fn drop(edit store: Store, columns: Columns) {
-  store.change((edit catalog) => {
-    catalog.shelf.remove(columns)
-    catalog.close_finished_plan()
-  })
+  store.change((edit catalog) => catalog.drop_summary(columns))
 }
 
 // Takes the plan's next step, which writes at most `step_pages`. Returns none if there's no plan.

@@ -4,26 +4,31 @@ import crc
 import ./columns { Columns, covers }
 import ./files { FileId, FileKind, PageFile }
 import ./history { History, Shape, Times }
-import ./moves { Forecast, Step }
-import ./pages { Layout, Pages, fits, max_columns }
+import ./moves { Forecast, Step, sets_aside }
+import ./pages { Code, Layout, Pages, fits, max_columns }
 import ./picking { Demand, Outline, SummaryPages, Workload }
 import ./planning { Plan }
 import ./problems { Refused }
-import ./shelf { Shelf }
+import ./shelf { Shelf, Summary }
 
 // `values` lists the column's different values, in the order of their codes.
 pub data Column { name: Text, values: FileId? = none, value_count: Size = 0 }
 
-pub data Catalog {
-  columns: List<Column>,
-  base: List<PageFile> = [],
-  history: History = Map(),
-  shelf: Shelf = Shelf.new(),
-  plan: Plan? = none,
+pub type Catalog {
+  pub columns: List<Column>,
+  pub readonly base: List<PageFile> = [],
+  pub history: History = Map(),
+  pub readonly shelf: Shelf = Shelf.new(),
+  pub readonly plan: Plan? = none,
   // These outlast the summaries that were measured.
-  real_sizes: Map<Columns, SummaryPages> = Map(),
+  pub readonly real_sizes: Map<Columns, SummaryPages> = Map(),
   next_file: Size = 1,
 }
+  // A plan never has to guess the size of a summary that's finished.
+  claim every summary in @shelf.finished { @real_sizes.get(summary.file.columns) == summary.pages }
+
+  // The plan's targets fit in the allowance, so its move can't get stuck.
+  claim if @plan is some(planned) { @shelf.can_reach(planned.targets) }
 
 pub Catalog is Bytes { is_saved = true }
 
@@ -177,8 +182,58 @@ pub fn Catalog.steps_to_come(self) -> List<Forecast> {
   moves.forecast(@shelf.holdings(), plan.targets, @shelf.allowance)
 }
 
-pub fn Catalog.close_finished_plan(edit self) {
+fn Catalog.close_finished_plan(edit self) {
   if @next_step() is none { @plan = none }
+}
+
+// Takes the place of any earlier plan.
+pub fn Catalog.start_plan(edit self, take plan: Plan) {
+  proved require @shelf.can_reach(plan.targets)
+
+  @plan = plan
+  @close_finished_plan()
+}
+
+pub fn Catalog.end_plan(edit self) { @plan = none }
+
+// Says that the plan lets a summary of this size be built now.
+pub spec fn Catalog.may_build(self, columns: Columns, pages: Int) -> Bool {
+  @plan is some(planned)
+    and sets_aside(planned.targets, columns, pages)
+    and @shelf.has_room_for(pages)
+    and not @shelf.has_finished(columns)
+}
+
+pub fn Catalog.pause_build(edit self, take summary: Summary, take last_group: List<Code>) {
+  proved require @may_build(summary.file.columns, summary.pages)
+
+  @shelf.pause(summary, last_group)
+}
+
+pub fn Catalog.finish_build(edit self, take summary: Summary) {
+  proved require @may_build(summary.file.columns, summary.pages)
+
+  @real_sizes[summary.file.columns] = summary.pages
+  @shelf.finish(summary)
+  @close_finished_plan()
+}
+
+// Records the real size of a summary that isn't finished.
+pub fn Catalog.record_size(edit self, real: Outline) {
+  proved require not @shelf.has_finished(real.columns)
+
+  @real_sizes[real.columns] = real.pages
+}
+
+pub fn Catalog.drop_summary(edit self, columns: Columns) {
+  @shelf.remove(columns)
+  @close_finished_plan()
+}
+
+// The plan goes too, as it was for the old allowance.
+pub fn Catalog.set_allowance(edit self, allowance: Pages) {
+  @plan = none
+  @shelf.set_allowance(allowance)
 }
 
 pub fn Catalog.new_file(edit self, kind: FileKind) -> FileId {

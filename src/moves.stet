@@ -37,6 +37,39 @@ fn includes(summaries: [Outline], columns: Columns) -> Bool {
   summaries.any(summary => summary.columns == columns)
 }
 
+// Says that one of the `targets` has these columns, and sets aside at least this many pages.
+pub spec fn sets_aside(targets: [Outline], columns: Columns, pages: Int) -> Bool {
+  any target in targets { target.columns == columns and pages <= target.pages }
+}
+
+// Says that the targets fit in the allowance, counting those that are finished at their real sizes.
+pub spec fn can_reach(finished: [Outline], targets: [Outline], allowance: Int) -> Bool {
+  targets.sum(target => target.pages) <= allowance and every summary in finished {
+    if includes(targets, summary.columns) { sets_aside(targets, summary.columns, summary.pages) }
+  }
+}
+
+// Different summaries take no more together than the targets that set their pages aside.
+pub proof fn fit_in_targets(summaries: [Outline], targets: [Outline]) {
+  require summaries.all_distinct(summary => summary.columns)
+  require every summary in summaries { sets_aside(targets, summary.columns, summary.pages) }
+  claim summaries.sum(summary => summary.pages) <= targets.sum(target => target.pages)
+
+  if summaries.last() is some(last)
+      and targets.find_where(
+        target => target.columns == last.columns and last.pages <= target.pages
+      ) is some(at) {
+    others = summaries[..summaries.size - 1]
+    prove every summary in others { summary.columns != last.columns }
+    prove every target in targets {
+      target.columns == last.columns or targets.without(at).has(target)
+    }
+
+    fit_in_targets(others, targets.without(at))
+    sum_without(targets, at, target => target.pages)
+  }
+}
+
 // The widest summary comes first, so that narrower ones can be built from it.
 fn next_build(half_built: Columns?, unbuilt: [Outline]) -> Outline? {
   unbuilt.first_where(target => half_built == target.columns)
@@ -52,6 +85,12 @@ fn next_drop(finished: [Outline], unwanted: [Outline], unbuilt: [Outline]) -> Ou
 // Returns none once the move is over. An unwanted summary stays until its room is needed, since it
 // still answers questions and feeds builds.
 pub fn next_step(held: Holdings, targets: [Outline], allowance: Pages) -> Step? {
+  proved require held.finished.all_distinct(summary => summary.columns)
+  proved require can_reach(held.finished, targets, allowance)
+
+  // Nothing is built twice.
+  claim if result is :build(target) { not includes(held.finished, target.columns) }
+
   // A build has room for all of its pages, and never starts while another is half-built.
   claim if result is :build(target) {
     targets.has(target) and held.finished.sum(summary => summary.pages) + target.pages <= allowance
@@ -80,7 +119,12 @@ pub fn next_step(held: Holdings, targets: [Outline], allowance: Pages) -> Step? 
 
   unwanted = held.finished.filter(summary => not includes(targets, summary.columns))
   if next_drop(held.finished, unwanted, unbuilt) is some(summary) { return :drop(summary.columns) }
-  if not unbuilt.is_empty() { panic("the targets fit in the allowance") }
+
+  // Only targets are left, so there would have been room for one that's unbuilt.
+  prove every target in unbuilt { target.pages <= room } by {
+    fit_in_targets(held.finished + [target], targets)
+  }
+
   none
 }
 
@@ -89,8 +133,14 @@ pub data Forecast { step: Step, source: Columns? = none }
 
 // Returns the rest of the move, as it will go if the estimates are right.
 pub fn forecast(take held: Holdings, targets: [Outline], allowance: Pages) -> List<Forecast> {
+  proved require held.finished.all_distinct(summary => summary.columns)
+  proved require can_reach(held.finished, targets, allowance)
+
   var steps = List<Forecast>()
   while next_step(held, targets, allowance) is some(step) {
+    invariant held.finished.all_distinct(summary => summary.columns)
+    invariant can_reach(held.finished, targets, allowance)
+
     match step {
       :build(target) => {
         source = smallest_suitable(held.finished, target.columns)

@@ -19,8 +19,7 @@ pub fn pick_targets(
 ) -> ignorable List<Pick> {
   candidates = estimates.map(estimate => catalog.known_outline(estimate.columns) else estimate)
   picks = picking.pick(workload, candidates, catalog.shelf.allowance)
-  catalog.plan = Plan { workload, candidates, targets: picks.map(pick => pick.summary) }
-  catalog.close_finished_plan()
+  catalog.start_plan(Plan { workload, candidates, targets: picks.map(pick => pick.summary) })
   picks
 }
 
@@ -35,8 +34,10 @@ pub fn make_plan(edit store: Store, max_unions: Size) -> List<Pick> {
 // Picks again, now that a target's real size is known. That can happen only once for each summary,
 // so a move always ends.
 pub fn correct_size(edit catalog: Catalog, real: Outline) {
-  catalog.real_sizes[real.columns] = real.pages
-  plan = catalog.plan.take() else panic("a build belongs to a plan")
+  proved require not catalog.shelf.has_finished(real.columns)
+
+  catalog.record_size(real)
+  plan = copy catalog.plan else panic("a build belongs to a plan")
   pick_targets(edit catalog, plan.workload, plan.candidates)
 }
 
@@ -66,15 +67,12 @@ pub fn set_allowance(edit store: Store, allowance: Pages) -> List<Columns> {
   // This is a change of its own, so that the files are gone before the lower allowance starts.
   if not dropped.is_empty() {
     store.change((edit catalog) => {
-      for columns in dropped { catalog.shelf.remove(columns) }
-      catalog.plan = none
+      catalog.end_plan()
+      for columns in dropped { catalog.drop_summary(columns) }
     })
   }
 
-  store.change((edit catalog) => {
-    catalog.shelf.set_allowance(allowance)
-    catalog.plan = none
-  })
+  store.change((edit catalog) => catalog.set_allowance(allowance))
 
   dropped
 }

@@ -35,6 +35,13 @@ pub type Shelf {
   // Finished and half-built summaries together never exceed the allowance.
   claim @finished.sum(summary => summary.pages) + (@half_built?.summary.pages else 0) <= @allowance
 
+  // No summary is kept twice.
+  // allow(slow-guard): there are only as many as were picked, and each step compares them all too
+  claim every at, summary in @finished {
+    every earlier in 0..at { @finished[earlier].file.columns != summary.file.columns }
+  }
+  claim if @half_built is some(half) { not @has_finished(half.summary.file.columns) }
+
 pub Shelf is Bytes
 
 pub fn Shelf.new() -> Shelf { Shelf {} }
@@ -53,6 +60,14 @@ pub spec fn Shelf.has_room_for(self, pages: Int) -> Bool {
   @finished.sum(summary => summary.pages) + pages <= @allowance
 }
 
+pub spec fn Shelf.has_finished(self, columns: Columns) -> Bool {
+  any summary in @finished { summary.file.columns == columns }
+}
+
+pub spec fn Shelf.can_reach(self, targets: [Outline]) -> Bool {
+  moves.can_reach(@finished.map(summary => summary.outline()), targets, @allowance)
+}
+
 pub fn Shelf.holdings(self) -> Holdings {
   Holdings {
     finished: @finished.map(summary => summary.outline()),
@@ -69,6 +84,7 @@ pub fn Shelf.set_allowance(edit self, allowance: Pages) {
 // Records a build's progress, in place of what was half-built.
 pub fn Shelf.pause(edit self, take summary: Summary, take last_group: List<Code>) {
   require @finished_pages() + summary.pages <= @allowance
+  proved require @has_room_for(summary.pages) and not @has_finished(summary.file.columns)
 
   @half_built = HalfBuilt { summary, last_group }
 }
@@ -76,6 +92,7 @@ pub fn Shelf.pause(edit self, take summary: Summary, take last_group: List<Code>
 // Records the end of a build, in place of what was half-built.
 pub fn Shelf.finish(edit self, take summary: Summary) {
   require @finished_pages() + summary.pages <= @allowance
+  proved require @has_room_for(summary.pages) and not @has_finished(summary.file.columns)
 
   @half_built = none
   @finished.push(summary)
