@@ -194,8 +194,6 @@ pub fn Catalog.start_plan(edit self, take plan: Plan) {
   @close_finished_plan()
 }
 
-pub fn Catalog.end_plan(edit self) { @plan = none }
-
 // Says that the plan lets a summary of this size be built now.
 pub spec fn Catalog.may_build(self, columns: Columns, pages: Int) -> Bool {
   @plan is some(planned)
@@ -226,12 +224,27 @@ pub fn Catalog.record_size(edit self, real: Outline) {
 }
 
 pub fn Catalog.drop_summary(edit self, columns: Columns) {
-  @shelf.remove(columns)
+  @shelf.remove([columns])
   @close_finished_plan()
+}
+
+// Drops these summaries, along with the plan.
+pub fn Catalog.give_up(edit self, dropped: [Columns]) {
+  claim @shelf.allowance == old @shelf.allowance
+  claim @shelf.finished
+    == (old @shelf.finished).filter(summary => not dropped.has(summary.file.columns))
+  claim if @shelf.half_built is some(half) {
+    old @shelf.half_built == half and not dropped.has(half.summary.file.columns)
+  }
+
+  @plan = none
+  @shelf.remove(dropped)
 }
 
 // The plan goes too, as it was for the old allowance.
 pub fn Catalog.set_allowance(edit self, allowance: Pages) {
+  proved require @shelf.fits_in(allowance)
+
   @plan = none
   @shelf.set_allowance(allowance)
 }

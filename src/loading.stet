@@ -33,6 +33,8 @@ fn Load.add_row(edit self, row: [Text], cells: [Int]) {
 }
 
 fn Load.write_rows(edit self, store: Store) {
+  claim @catalog.shelf.allowance == old @catalog.shelf.allowance
+
   if @unwritten.is_empty() { return }
   id = @catalog.new_file(:rows)
   width = @values.size
@@ -73,6 +75,8 @@ pub fn load(
   var lines = streams.LineReader.new(system.no_limit), rows = csv.named_line_reader(',')
   rows.max_row_bytes = system.no_limit
   loop {
+    invariant load.catalog.shelf.allowance == store.catalog.shelf.allowance
+
     has_line = lines.next(() => input.next()) catch streams.LineTooLong(_) {
       panic("lines have no limit")
     }

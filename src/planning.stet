@@ -43,6 +43,12 @@ pub fn correct_size(edit catalog: Catalog, real: Outline) {
 
 // Returns the summaries that have to go, so that the rest fit in a lower allowance.
 fn surplus(catalog: Catalog, allowance: Pages) -> List<Columns> {
+  claim if catalog.shelf.half_built is some(half) { result.has(half.summary.file.columns) }
+  claim catalog.shelf.finished
+      .filter(summary => not result.has(summary.file.columns))
+      .sum(summary => summary.pages)
+    <= allowance
+
   Holdings { finished, half_built } = catalog.shelf.holdings()
   var dropped = List<Columns>()
 
@@ -50,9 +56,15 @@ fn surplus(catalog: Catalog, allowance: Pages) -> List<Columns> {
   if half_built is some(columns) { dropped.push(columns) }
   if catalog.shelf.finished_pages() > allowance {
     picks = picking.pick(catalog.workload(), finished, allowance)
-    for summary in finished {
-      if not picks.any(pick => pick.summary == summary) { dropped.push(summary.columns) }
-    }
+    unpicked = finished.filter(summary => not picks.any(pick => pick.summary == summary))
+    dropped.append(unpicked.map(summary => summary.columns))
+
+    spec kept = catalog.shelf.finished.filter(summary => not dropped.has(summary.file.columns))
+    spec targets = picks.map(pick => pick.summary)
+    prove every summary in unpicked { dropped.has(summary.columns) }
+    prove every summary in finished { dropped.has(summary.columns) or targets.has(summary) }
+    prove every summary in kept { finished.has(summary.outline()) }
+    proof moves.fit_in_targets(kept.map(summary => summary.outline()), targets)
   }
 
   dropped
@@ -65,12 +77,7 @@ pub fn set_allowance(edit store: Store, allowance: Pages) -> List<Columns> {
   dropped = if allowance < old_allowance { surplus(store.catalog, allowance) } else { [] }
 
   // This is a change of its own, so that the files are gone before the lower allowance starts.
-  if not dropped.is_empty() {
-    store.change((edit catalog) => {
-      catalog.end_plan()
-      for columns in dropped { catalog.drop_summary(columns) }
-    })
-  }
+  if not dropped.is_empty() { store.change((edit catalog) => catalog.give_up(dropped)) }
 
   store.change((edit catalog) => catalog.set_allowance(allowance))
 

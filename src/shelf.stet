@@ -55,6 +55,11 @@ pub fn Shelf.all(self) -> List<Summary> {
   if @half_built is some(half) { @finished + [half.summary] } else { @finished }
 }
 
+// Says that the finished and half-built summaries would fit in this allowance.
+pub spec fn Shelf.fits_in(self, allowance: Int) -> Bool {
+  @finished.sum(summary => summary.pages) + (@half_built?.summary.pages else 0) <= allowance
+}
+
 // Says that a build may take this many pages. It takes the place of what's half-built.
 pub spec fn Shelf.has_room_for(self, pages: Int) -> Bool {
   @finished.sum(summary => summary.pages) + pages <= @allowance
@@ -77,6 +82,7 @@ pub fn Shelf.holdings(self) -> Holdings {
 
 pub fn Shelf.set_allowance(edit self, allowance: Pages) {
   require @used_pages() <= allowance
+  proved require @fits_in(allowance)
 
   @allowance = allowance
 }
@@ -98,9 +104,9 @@ pub fn Shelf.finish(edit self, take summary: Summary) {
   @finished.push(summary)
 }
 
-pub fn Shelf.remove(edit self, columns: Columns) {
-  @finished.retain(summary => summary.file.columns != columns)
-  if @half_built?.summary.file.columns == columns { @half_built = none }
+pub fn Shelf.remove(edit self, dropped: [Columns]) {
+  @finished.retain(summary => not dropped.has(summary.file.columns))
+  if @half_built is some(half) and dropped.has(half.summary.file.columns) { @half_built = none }
 }
 
 pub fn Shelf.clear(edit self) { self = Shelf { allowance: @allowance } }

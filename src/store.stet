@@ -75,6 +75,9 @@ fn Store.remove_leftovers(self) {
 }
 
 pub fn Store.commit(edit self, take catalog: Catalog) {
+  // The files that this drops are removed only afterwards, so they have to fit as well.
+  proved require @catalog.shelf.fits_in(catalog.shelf.allowance)
+
   @folder.save(catalog_name, sealed(bytes.encode(catalog)))
   @catalog = catalog
   @remove_leftovers()
@@ -116,6 +119,7 @@ pub fn Store.write_rows(self, id: FileId, pages: [u8]) {
 pub fn Store.commit_summary_pages(edit self, take catalog: Catalog, summary: Summary, pages: [u8]) {
   require catalog.shelf.all().has(summary), pages.size <= summary.pages * page_size
   proved require @catalog.shelf.has_room_for(summary.pages)
+  proved require catalog.shelf.allowance == @catalog.shelf.allowance
 
   // The file never reaches past what the saved allowance leaves beside the finished summaries.
   claim before io.File.write_at(_, at, written) {
