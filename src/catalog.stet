@@ -259,6 +259,14 @@ pub fn Catalog.new_summary_file(edit self, columns: Columns) -> PageFile {
   PageFile { id, columns, layout: @summary_layout(columns), records: 0 }
 }
 
+// Says that the file with this name has some of the table's rows or values, or a summary.
+pub spec fn Catalog.needs_file(self, name: Str) -> Bool {
+  (any file in @base { file.id.name() == name })
+    or (any column in @columns { column.values is some(id) and id.name() == name })
+    or (any summary in @shelf.finished { summary.file.id.name() == name })
+    or (@shelf.half_built is some(half) and half.summary.file.id.name() == name)
+}
+
 pub fn Catalog.files(self) -> List<FileId> {
   @columns.filter_map(column => column.values)
     + @base.map(file => file.id)

@@ -34,6 +34,7 @@ fn Load.add_row(edit self, row: [Text], cells: [Int]) {
 
 fn Load.write_rows(edit self, store: Store) {
   claim @catalog.shelf.allowance == old @catalog.shelf.allowance
+  claim (old @catalog.base).is_prefix_of(@catalog.base)
 
   if @unwritten.is_empty() { return }
   id = @catalog.new_file(:rows)
@@ -76,6 +77,7 @@ pub fn load(
   rows.max_row_bytes = system.no_limit
   loop {
     invariant load.catalog.shelf.allowance == store.catalog.shelf.allowance
+    invariant store.catalog.base.is_prefix_of(load.catalog.base)
 
     has_line = lines.next(() => input.next()) catch streams.LineTooLong(_) {
       panic("lines have no limit")

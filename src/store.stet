@@ -68,6 +68,8 @@ pub fn open_to_edit(path: Path) -> Store {
 }
 
 fn Store.remove_leftovers(self) {
+  claim before io.Folder.remove(_, name, _) { not @catalog.needs_file(name) }
+
   in_use = Set.of(@catalog.files().map(file => file.name()))
   for name in @folder.list_names() {
     if is_store_file(name) and not in_use.has(name) { @folder.remove(name) }
@@ -77,6 +79,14 @@ fn Store.remove_leftovers(self) {
 pub fn Store.commit(edit self, take catalog: Catalog) {
   // The files that this drops are removed only afterwards, so they have to fit as well.
   proved require @catalog.shelf.fits_in(catalog.shelf.allowance)
+
+  // No loaded row is ever given up.
+  proved require @catalog.base.is_prefix_of(catalog.base)
+
+  // A file is removed only once the catalog that does without it has been saved.
+  claim before io.Folder.remove(_, name, _) {
+    io.Folder.save returned _ and not catalog.needs_file(name)
+  }
 
   @folder.save(catalog_name, sealed(bytes.encode(catalog)))
   @catalog = catalog
@@ -120,6 +130,7 @@ pub fn Store.commit_summary_pages(edit self, take catalog: Catalog, summary: Sum
   require catalog.shelf.all().has(summary), pages.size <= summary.pages * page_size
   proved require @catalog.shelf.has_room_for(summary.pages)
   proved require catalog.shelf.allowance == @catalog.shelf.allowance
+    and catalog.base == @catalog.base
 
   // The file never reaches past what the saved allowance leaves beside the finished summaries.
   claim before io.File.write_at(_, at, written) {
