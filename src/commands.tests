@@ -1,9 +1,9 @@
 // A whole move, on a disk that fails. It lowers the allowance, drops summaries and builds others.
-import bytes
+import bytes { Bytes }
 import sim
 import system { FakeDisk }
 import ./catalog { Catalog, unsealed }
-import ./helpers { as_csv, campus_log, campus_rows }
+import ./helpers { as_csv, campus_log, campus_rows, save_wrong_plan }
 
 with Fs, Disk, FileInfo, FileControl = FakeDisk.new()
 
@@ -74,4 +74,150 @@ test "nor does a power cut at any point of a move" {
   Disk.power_loss_after = -1
   Disk.restart(each(0..4))
   expect_recovery(expected)
+}
+
+// The simulation above is too long for the gate to try many of its faults. So the tests below take
+// a move a stage at a time, and expect the very files that the stage leaves when nothing fails.
+// Those are where the next stage starts.
+//
+// The `roomy` move is the one above. The `tight` one has wrong estimates, and has to drop summaries
+// before its allowance starts.
+table Move | allowance: Str | stages: Int {
+  roomy    | "16K"          | 9
+  tight    | "12K"          | 7
+}
+
+// Returns the lines that tell of summaries that it built or dropped.
+fn Move.take_stage(self, stage: Int) -> ignorable Text {
+  var told = ""
+  match stage {
+    0 => told = allow("db", @allowance)
+    1 if self is :tight => save_wrong_plan(1)
+    1 => _ = plan("db", sizing.usual_max_unions)
+    else => _ = apply("db", 1, 1, line => told.add(line))
+  }
+
+  told
+}
+
+fn Move.prepare(self) {
+  prepare()
+  if self is :tight {
+    io.save("more.log", "4 term level\n")
+    add_history("db", "more.log")
+  }
+}
+
+type Files = Map<Text, List<u8>>
+
+// An interrupted save may leave a hidden file, which is no part of the store.
+fn store_files() -> Files {
+  var files = copy Fs.files
+  files.retain((name, _) => name.starts_with("db/") and not name.starts_with("db/."))
+  files
+}
+
+data Snapshot { files: Files }
+
+Snapshot is Bytes
+
+// Returns the store's files after this many stages with no faults. They're worked out only once.
+fn Move.files_after(self, stages: Int) -> Files {
+  saved = sim.cached("{@name} after {stages}", () => {
+    {
+      @prepare()
+      for stage in 0..stages { @take_stage(stage) }
+    } catch _ {
+      panic("a move with no faults succeeds")
+    }
+
+    bytes.encode(Snapshot { files: store_files() })
+  })
+
+  snapshot = bytes.try_decode<Snapshot>(saved) else panic("it was just encoded")
+  take snapshot.files
+}
+
+// Takes a stage, unless an earlier try saved the catalog that's among the `goal` files. Then it
+// just opens the store, as the next command would.
+fn Move.reach(self, stage: Int, goal: Files) {
+  if Fs.files.get("db/catalog") == goal.get("db/catalog") {
+    _ = store.open_to_edit("db")
+  } else {
+    @take_stage(stage)
+  }
+}
+
+test "every count is right after each stage of a move" {
+  move = each(Move.all)
+  move.prepare()
+  expected = answers(base: true)
+  var told = ""
+  for stage in 0..move.stages {
+    told.add(move.take_stage(stage))
+    expect answers(base: false) == expected
+  }
+
+  expect store.read("db").plan is none
+  if move is :tight {
+    expect told == """
+      Dropped (department, level, residency).
+      Dropped (term, residency).
+      The allowance is 3 pages of 4,096 bytes.
+      Wrote 1 of about 1 page of (term, department, residency), from the base table.
+      Found that (term, department, residency) needs 3 pages, not 1, and picked again.
+      Dropped (term, department, residency).
+      Built (term, level) from (term, department, level): 1 page.
+      Dropped (term, department, level).
+
+      """
+  }
+}
+
+fn expect_stage_to_survive_faults(move: Move, stage: Int) {
+  (start, goal) = (move.files_after(stage), move.files_after(stage + 1))
+  Fs.files = start
+  always(files_fit_the_allowance, () => {
+    is_done = simulate(() => sim.with_crashes(() => {
+      move.reach(stage, goal) catch _ { return false }
+      true
+    }))
+
+    if not is_done { move.reach(stage, goal) }
+    Disk.restart(0)  // The power fails, and all that wasn't synced is lost.
+  })
+
+  expect store_files() == goal
+}
+
+test "no fault in any stage of the roomy move changes how that stage ends" {
+  set_time_limit(120s)
+  expect_stage_to_survive_faults(:roomy, each(0..Move.roomy.stages))
+}
+
+test "nor does one in any stage of the tight move" {
+  set_time_limit(120s)
+  expect_stage_to_survive_faults(:tight, each(0..Move.tight.stages))
+}
+
+const changes_in_a_stage = 20
+
+test "a power cut in any stage loses no earlier one, and the move carries on from there" {
+  set_time_limit(120s)
+  move = each(Move.all)
+  stage = each(0..move.stages)
+  (start, goal) = (move.files_after(stage), move.files_after(stage + 1))
+  Fs.files = start
+  cut = each(0..=changes_in_a_stage)
+  always(files_fit_the_allowance, () => {
+    Disk.power_loss_after = cut
+    var is_done = true
+    move.take_stage(stage) catch _ { is_done = false }
+    expect is_done or cut < changes_in_a_stage
+    Disk.power_loss_after = -1
+    Disk.restart(each(0..4))
+    if not is_done { move.reach(stage, goal) }
+  })
+
+  expect store_files() == goal
 }

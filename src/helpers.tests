@@ -107,12 +107,14 @@ pub fn with_plan(scene: fn()) {
 }
 
 // Plans as if every summary that hasn't been measured took this many pages.
+pub fn save_wrong_plan(pages: SummaryPages) {
+  var opened = store.open_to_edit("db")
+  candidates = sizing.candidates(opened, opened.catalog.base_pages())
+  wrong = candidates.map(candidate => Outline { ..candidate, pages })
+  workload = opened.catalog.workload()
+  opened.change((edit catalog) => { planning.pick_targets(edit catalog, workload, wrong) })
+}
+
 pub fn plan_with_wrong_estimates(pages: SummaryPages) {
-  main_host().run_function(() => {
-    var opened = store.open_to_edit("db")
-    candidates = sizing.candidates(opened, opened.catalog.base_pages())
-    wrong = candidates.map(candidate => Outline { ..candidate, pages })
-    workload = opened.catalog.workload()
-    opened.change((edit catalog) => { planning.pick_targets(edit catalog, workload, wrong) })
-  })
+  main_host().run_function(() => save_wrong_plan(pages))
 }
