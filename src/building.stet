@@ -1,12 +1,13 @@
 // Carries out the plan, one durable step at a time.
 import ./columns { Columns }
 import ./files { PageFile }
+import ./groups { Key }
 import ./pages { PageAddress, PageWriter }
 import ./picking { Outline, SummaryPages }
 import ./planning
 import ./shelf { Summary }
 import ./store { Store }
-import ./window { Batch, Key, Window }
+import ./window { Batch, Window }
 
 pub const usual_step_pages = 1024
 
