@@ -26,8 +26,16 @@ fn next_groups(
   after: Key?,
   limit: Int,
 ) -> Batch {
+  claim before Window.finish(window) { window.after == after and window.limit == limit }
+  claim if succeeds { last Window.finish returned batch and batch == result }
+
   var window = Window.new(after, limit)
-  store.scan(source, columns, (key, count) => window.add(key, count))
+  store.scan(source, columns, (key, count) => {
+    invariant window.after == after and window.limit == limit
+
+    window.add(key, count)
+  })
+
   window.finish()
 }
 
@@ -65,11 +73,23 @@ fn build_step(edit store: Store, target: Outline, step_pages: SummaryPages) -> P
   }
 
   // A build reads nothing but the smallest suitable finished summary, or else the base table.
-  claim before Store.scan(scanned, read, _, _) {
-    scanned.catalog.is_best_source(read, target.columns)
+  claim before Store.scan(scanned, read, needed, _) {
+    needed == target.columns and scanned.catalog.is_best_source(read, needed)
   }
 
   claim never uses files except [Store.scan, Store.commit, Store.commit_summary_pages]
+
+  // A step's window starts after the last group so far, and the next step's will start where it
+  // ends. So the steps meet as `groups.steps_join` needs them to.
+  claim before Store.commit_summary_pages(_, next, summary, _) {
+    next_groups.calls.size == 1 and any next_groups(_, _, _, after, _) returned batch {
+      after == (old store).catalog.shelf.half_built?.last_group
+        and next.shelf.half_built?.last_group == batch.resume_after()
+        and summary.file.columns == target.columns
+        and summary.file.records
+          == ((old store).catalog.shelf.half_built?.summary.file.records else 0) + batch.groups.size
+    }
+  }
 
   var catalog = copy store.catalog
   resumed = store.catalog.shelf.half_built

@@ -9,7 +9,7 @@ import ./pages { Code, Layout, Pages, fits, max_columns }
 import ./picking { Demand, Outline, SummaryPages, Workload }
 import ./planning { Plan }
 import ./problems { Refused }
-import ./shelf { Shelf, Summary }
+import ./shelf { HalfBuilt, Shelf, Summary }
 
 // `values` lists the column's different values, in the order of their codes.
 pub data Column { name: Text, values: FileId? = none, value_count: Size = 0 }
@@ -205,11 +205,16 @@ pub spec fn Catalog.may_build(self, columns: Columns, pages: Int) -> Bool {
 pub fn Catalog.pause_build(edit self, take summary: Summary, take last_group: List<Code>) {
   proved require @may_build(summary.file.columns, summary.pages)
 
+  claim @shelf.half_built == HalfBuilt { summary, last_group }
+    and @shelf.finished == old @shelf.finished
+
   @shelf.pause(summary, last_group)
 }
 
 pub fn Catalog.finish_build(edit self, take summary: Summary) {
   proved require @may_build(summary.file.columns, summary.pages)
+
+  claim @shelf.half_built is none and @shelf.finished == old @shelf.finished + [summary]
 
   @real_sizes[summary.file.columns] = summary.pages
   @shelf.finish(summary)

@@ -40,3 +40,114 @@ pub spec fn sums_up(groups: [Group], records: [Group], after: Key?, last: Key?) 
       if is_in_stretch(record.key, after, last) { has_key(groups, record.key) }
     }
 }
+
+// Says that two sources have the same keys, with as many rows for each.
+pub spec fn have_same_rows(first: [Group], second: [Group]) -> Bool {
+  every key: Key {
+    has_key(first, key) == has_key(second, key) and total(first, key) == total(second, key)
+  }
+}
+
+// A step that starts after the last group so far adds just what was to come next, even if it reads
+// another source. So once a step has no `last`, the summary is whole.
+pub proof fn steps_join(
+  done: [Group],
+  next: [Group],
+  records: [Group],
+  source: [Group],
+  after: Key,
+  last: Key?,
+) {
+  require sums_up(done, records, none, after), sums_up(next, source, after, last)
+  require have_same_rows(records, source), last is not some(high) or after <= high
+  claim sums_up(done + next, records, none, last)
+
+  prove is_in_order(done + next)
+  prove every record in records { has_key(source, record.key) }
+  prove every record in records {
+    if is_in_stretch(record.key, none, last) {
+      has_key(done, record.key) or has_key(next, record.key)
+    }
+  }
+}
+
+// The number of rows whose key passes a test. Each line of an answer is such a number.
+pub spec fn rows_where(records: [Group], passes: fn(Key) -> Bool) -> Int {
+  records.sum(record => if passes(record.key) { record.count } else { 0 })
+}
+
+// Every count is the same from a whole summary as from the records that it sums up.
+pub proof fn counts_agree(summary: [Group], records: [Group], passes: fn(Key) -> Bool) {
+  require sums_up(summary, records, none, none)
+  claim rows_where(summary, passes) == rows_where(records, passes)
+
+  prove every record in records {
+    summary.sum(group => if group.key == record.key and passes(record.key) {
+      record.count
+    } else {
+      0
+    }) == if passes(record.key) { record.count } else { 0 }
+  } by {
+    counted_once(summary, record, passes)
+  }
+
+  sum_by_rows_or_columns(
+    summary,
+    records,
+    (group, record) => if group.key == record.key and passes(record.key) {
+      record.count
+    } else {
+      0
+    },
+    group => if passes(group.key) { group.count } else { 0 },
+    record => if passes(record.key) { record.count } else { 0 },
+  )
+}
+
+proof fn counted_once(groups: [Group], record: Group, passes: fn(Key) -> Bool) {
+  require is_in_order(groups)
+  claim groups.sum(group => if group.key == record.key and passes(record.key) {
+    record.count
+  } else {
+    0
+  }) == if has_key(groups, record.key) and passes(record.key) { record.count } else { 0 }
+
+  if not groups.is_empty() { counted_once(groups[..groups.size - 1], record, passes) }
+}
+
+pub spec fn codes_at(key: [Code], positions: [Int]) -> [Code] {
+  positions.map(position => key.get(position) else 0)
+}
+
+// Says that `scanned` is what a scan makes of `records`, if it's asked for the codes at
+// `positions`.
+pub spec fn is_scan_of(scanned: [Group], records: [Group], positions: [Int]) -> Bool {
+  scanned.size == records.size and every at, record in records {
+    scanned[at].key == codes_at(record.key, positions) and scanned[at].count == record.count
+  }
+}
+
+// For any of its columns, a whole summary is as good a source as the records that it sums up.
+pub proof fn sources_agree(
+  summary: [Group],
+  records: [Group],
+  positions: [Int],
+  from_summary: [Group],
+  from_records: [Group],
+) {
+  require sums_up(summary, records, none, none)
+  require is_scan_of(from_summary, summary, positions), is_scan_of(from_records, records, positions)
+  claim have_same_rows(from_summary, from_records)
+
+  prove every key: Key { total(from_summary, key) == total(from_records, key) } by {
+    counts_agree(summary, records, wide => codes_at(wide, positions) == key)
+    scanned_total(from_summary, summary, positions, key)
+    scanned_total(from_records, records, positions, key)
+  }
+}
+
+proof fn scanned_total(scanned: [Group], records: [Group], positions: [Int], key: Key) {
+  require is_scan_of(scanned, records, positions)
+  claim total(scanned, key) == rows_where(records, wide => codes_at(wide, positions) == key)
+  claim has_key(scanned, key) == any record in records { codes_at(record.key, positions) == key }
+}
