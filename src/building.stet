@@ -2,7 +2,7 @@
 import ./columns { Columns }
 import ./files { PageFile }
 import ./groups { Key }
-import ./pages { PageAddress, PageWriter }
+import ./pages { PageAddress, PageWriter, page_size }
 import ./picking { Outline, SummaryPages }
 import ./planning
 import ./shelf { Summary }
@@ -59,10 +59,18 @@ fn count_groups_after(
 // Returns the pages that come next in a file, which has to end with a full page.
 fn encode(file: PageFile, batch: Batch) -> List<u8> {
   require file.records % file.layout.records_per_page() == 0
+  claim file.layout.file_has(result, batch.groups)
+  claim (file.records + batch.groups.size).ceil_div(file.layout.records_per_page()) * page_size
+    == file.records.ceil_div(file.layout.records_per_page()) * page_size + result.size
 
   var writer =
     PageWriter.new(file.layout, PageAddress { file: file.id.number, number: file.pages() })
-  for group in batch.groups { writer.add(group.key, group.count) }
+  for at, group in batch.groups {
+    invariant writer.layout == file.layout and writer.records() == batch.groups[..at]
+
+    writer.add(group.key, group.count)
+  }
+
   writer.finish()
 }
 
@@ -79,15 +87,27 @@ fn build_step(edit store: Store, target: Outline, step_pages: SummaryPages) -> P
 
   claim never uses files except [Store.scan, Store.commit, Store.commit_summary_pages]
 
-  // A step's window starts after the last group so far, and the next step's will start where it
-  // ends. So the steps meet as `groups.steps_join` needs them to.
-  claim before Store.commit_summary_pages(_, next, summary, _) {
-    next_groups.calls.size == 1 and any next_groups(_, _, _, after, _) returned batch {
+  // A step writes the groups that follow the last one so far, and the next step will start where
+  // it ends. So the steps meet as `groups.steps_join` needs them to.
+  claim before Store.commit_summary_pages(_, next, summary, pages) {
+    any next_groups(_, _, _, after, _) returned batch {
       after == (old store).catalog.shelf.half_built?.last_group
         and next.shelf.half_built?.last_group == batch.resume_after()
         and summary.file.columns == target.columns
         and summary.file.records
           == ((old store).catalog.shelf.half_built?.summary.file.records else 0) + batch.groups.size
+        and summary.file.layout.file_has(pages, batch.groups)
+    }
+  }
+
+  // Its pages go just after those so far.
+  claim before Store.commit_summary_pages(_, _, summary, pages) {
+    if (old store).catalog.shelf.half_built is some(half) {
+      summary.file.id == half.summary.file.id
+        and summary.file.layout == half.summary.file.layout
+        and pages.size == (summary.pages - half.summary.pages) * page_size
+    } else {
+      pages.size == summary.pages * page_size
     }
   }
 
@@ -115,6 +135,12 @@ fn build_step(edit store: Store, target: Outline, step_pages: SummaryPages) -> P
   }
 
   summary = Summary.new(file)
+  prove if resumed is some(half) {
+    half.summary.pages
+      == half.summary.file.records.ceil_div(half.summary.file.layout.records_per_page())
+  }
+
+  prove summary.pages * page_size == (resumed?.summary.pages else 0) * page_size + new_pages.size
   if batch.resume_after() is some(last_group) {
     catalog.pause_build(summary, last_group)
     store.commit_summary_pages(catalog, summary, new_pages)

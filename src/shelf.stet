@@ -18,6 +18,7 @@ pub Summary is Equal
 
 pub fn Summary.new(take file: PageFile) -> Summary {
   claim result.file == file
+    and result.pages == file.records.ceil_div(file.layout.records_per_page())
 
   Summary { file, pages: file.pages() }
 }

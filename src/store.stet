@@ -7,7 +7,7 @@ import io
 import ./catalog { Catalog, sealed, unsealed }
 import ./columns
 import ./files { FileId, PageFile, is_store_file }
-import ./pages { Code, PageAddress, Pages, is_intact, page_size }
+import ./pages { Code, Layout, PageAddress, Pages, is_intact, page_size }
 import ./problems { Damaged, Refused }
 import ./shelf { Summary }
 
@@ -150,6 +150,10 @@ pub fn Store.commit_summary_pages(edit self, take catalog: Catalog, summary: Sum
     Store.commit,
   ]
 
+  claim before io.File.write_at(_, at, written) {
+    written == pages and at + pages.size == summary.pages * page_size
+  }
+
   // The pages are synced before the catalog names them.
   claim before io.File.write_at(_, _, _) { not io.File.sync called }
   claim before Store.commit(_, _) { io.File.sync returned _ }
@@ -177,6 +181,10 @@ pub fn Store.has_pages(self, id: FileId, first: Pages, pages: [u8]) -> Bool {
 pub fn Store.scan<E>(self, source: [PageFile], needed: [Int], visit: fn([Code], Size) fails E) {
   claim before io.Folder.open(_, name) {
     any file in source { name == file.id.name() }
+  }
+
+  claim before Layout.read_page(_, page, _, _, _) {
+    last is_intact(checked, _) returned true and checked == page
   }
 
   for file in source {
