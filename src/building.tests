@@ -1,7 +1,7 @@
 import server/scenarios { remove_file, write_file }
 import ./helpers {
-  expect_damage, flip_a_bit, header, plan_with_wrong_estimates, run, summary_pages_on_disk,
-  with_campus, with_plan,
+  as_csv, campus_rows, expect_damage, flip_a_bit, header, plan_with_wrong_estimates, run,
+  summary_pages_on_disk, with_campus, with_plan, with_store,
 }
 
 test "a move can stop after any step, and resume" with scenarios {
@@ -113,6 +113,17 @@ test "a summary that outgrows the allowance gives way to the others" with scenar
       """
     expect summary_pages_on_disk() == 1
     expect not run("plan").contains("Steps to come")
+  })
+}
+
+test "a summary that's several steps larger than its estimate is measured in full" with scenarios {
+  with_store(() => {
+    run("load -", as_csv(campus_rows(6000, departments: 300)))
+    run("history add -", "1 term department level")
+    run("allow 1M")
+    plan_with_wrong_estimates(1)
+    expect run("apply --steps 2 --step-pages 1").contains("needs 7 pages, not 1, and picked again")
+    expect run("apply").starts_with("Built (term, department, level) from the base table: 7 pages.")
   })
 }
 

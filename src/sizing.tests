@@ -1,5 +1,5 @@
 import server/scenarios
-import ./helpers { few_rows, run, with_campus, with_store }
+import ./helpers { few_rows, header, run, with_campus, with_machine, with_store }
 
 test "each union of past questions is sized, unless it's no smaller than the table" with scenarios {
   with_campus(() => {
@@ -46,5 +46,32 @@ test "if not every union is sized, the smallest are, along with each question's 
       (level, residency)      1
 
       """
+  })
+}
+
+test "every question is sized, even if that takes several scans" with scenarios {
+  set_time_limit(120s)
+  with_machine(() => {
+    names = List.filled_by(11, column => "c{column}")
+    run("create {names.join(" ")}")
+    run("load -", "{names.join(",")}\n".repeat(500))
+
+    // There are 462 sets of five columns, and none is a union of the others.
+    sets = List.filled_by(1 << 11, bits => columns.all(11).filter(at => ((bits >> at) & 1) == 1))
+    questions = sets.filter(set => set.size == 5).map(set => set.map(at => names[at]).join(" "))
+    run("history add -", questions.map(question => "1 {question}\n").join(""))
+    unions = each(0, 100)
+    sized = run("sizes --max-unions {unions}").lines().filter(line => line.starts_with("("))
+    expect sized.count(line => line.count(",") == 4) == 462 and sized.size == 462 + unions
+  })
+}
+
+test "groups that first appear late in a long table are counted too" with scenarios {
+  set_time_limit(120s)
+  with_store(() => {
+    late = List.filled_by(2000, n => "fall,d{n},phd,local\n").join("")
+    run("load -", header + "fall,art,phd,local\n".repeat(rows_per_batch) + late)
+    run("history add -", "1 department")
+    expect run("sizes") == "Summary       Pages\n(department)      3\n"
   })
 }

@@ -62,13 +62,21 @@ allowance=$((100 * 1024))
 expect_files_to_fit
 expect_count 2,3,4 term department level
 
-# A column with over 65,536 values takes three bytes, and its summary takes several steps.
-awk 'BEGIN { print "student,term"; for (n = 0; n < 280000; n++) print "s" n % 70000 ",t" n % 3 }' > rows.csv
+# A column with over 65,536 values takes three bytes. Its summary's size has to be estimated, and
+# it's too large for one step of a build or a repair.
+awk 'BEGIN {
+  print "student,term"
+  for (row = 0; row < 1500000; row++) print "s" row % 750000 ",t" row % 7
+}' > rows.csv
 rm -r db
+allowance=$((5 * 1024 * 1024))
 "$PROGRAM" db create student term
 "$PROGRAM" db load rows.csv
 echo "1 student" | "$PROGRAM" db history add -
-"$PROGRAM" db allow 1M
+"$PROGRAM" db allow "$allowance"
 "$PROGRAM" db plan
-"$PROGRAM" db apply --step-pages 16 | grep -F 'Built (student)' || fail "the summary wasn't built"
+"$PROGRAM" db apply | grep -F 'Built (student) from the base table: 1,100 pages' ||
+  fail "the summary wasn't built"
+expect_files_to_fit
 expect_count 1 student
+[ "$("$PROGRAM" db repair)" = "Every summary matches the base table." ] || fail "a summary is wrong"
