@@ -273,6 +273,14 @@ pub spec fn Catalog.needs_file(self, name: Str) -> Bool {
 }
 
 pub fn Catalog.files(self) -> List<FileId> {
+  claim every file in @base { result.has(file.id) }
+  claim every column in @columns {
+    if column.values is some(id) { result.has(id) }
+  }
+
+  claim every summary in @shelf.finished { result.has(summary.file.id) }
+  claim if @shelf.half_built is some(half) { result.has(half.summary.file.id) }
+
   @columns.filter_map(column => column.values)
     + @base.map(file => file.id)
     + @shelf.all().map(summary => summary.file.id)

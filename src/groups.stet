@@ -61,19 +61,15 @@ pub proof fn steps_join(
   require sums_up(done, records, none, after), sums_up(next, source, after, last)
   require have_same_rows(records, source), last is not some(high) or after <= high
   claim sums_up(done + next, records, none, last)
+}
 
-  prove is_in_order(done + next)
-  prove every record in records { has_key(source, record.key) }
-  prove every record in records {
-    if is_in_stretch(record.key, none, last) {
-      has_key(done, record.key) or has_key(next, record.key)
-    }
-  }
+spec fn rows_if(is_counted: Bool, record: Group) -> Int {
+  if is_counted { record.count } else { 0 }
 }
 
 // The number of rows whose key passes a test. Each line of an answer is such a number.
 pub spec fn rows_where(records: [Group], passes: fn(Key) -> Bool) -> Int {
-  records.sum(record => if passes(record.key) { record.count } else { 0 })
+  records.sum(record => rows_if(passes(record.key), record))
 }
 
 // Every count is the same from a whole summary as from the records that it sums up.
@@ -81,38 +77,19 @@ pub proof fn counts_agree(summary: [Group], records: [Group], passes: fn(Key) ->
   require sums_up(summary, records, none, none)
   claim rows_where(summary, passes) == rows_where(records, passes)
 
+  // Each record is in just one group, so it's all the same to add them up a group at a time.
   prove every record in records {
-    summary.sum(group => if group.key == record.key and passes(record.key) {
-      record.count
-    } else {
-      0
-    }) == if passes(record.key) { record.count } else { 0 }
-  } by {
-    counted_once(summary, record, passes)
+    summary.sum(group => rows_if(group.key == record.key and passes(record.key), record))
+      == rows_if(passes(record.key), record)
   }
 
   sum_by_rows_or_columns(
     summary,
     records,
-    (group, record) => if group.key == record.key and passes(record.key) {
-      record.count
-    } else {
-      0
-    },
-    group => if passes(group.key) { group.count } else { 0 },
-    record => if passes(record.key) { record.count } else { 0 },
+    (group, record) => rows_if(group.key == record.key and passes(record.key), record),
+    group => rows_if(passes(group.key), group),
+    record => rows_if(passes(record.key), record),
   )
-}
-
-proof fn counted_once(groups: [Group], record: Group, passes: fn(Key) -> Bool) {
-  require is_in_order(groups)
-  claim groups.sum(group => if group.key == record.key and passes(record.key) {
-    record.count
-  } else {
-    0
-  }) == if has_key(groups, record.key) and passes(record.key) { record.count } else { 0 }
-
-  if not groups.is_empty() { counted_once(groups[..groups.size - 1], record, passes) }
 }
 
 pub spec fn codes_at(key: [Code], positions: [Int]) -> [Code] {
@@ -141,13 +118,5 @@ pub proof fn sources_agree(
 
   prove every key: Key { total(from_summary, key) == total(from_records, key) } by {
     counts_agree(summary, records, wide => codes_at(wide, positions) == key)
-    scanned_total(from_summary, summary, positions, key)
-    scanned_total(from_records, records, positions, key)
   }
-}
-
-proof fn scanned_total(scanned: [Group], records: [Group], positions: [Int], key: Key) {
-  require is_scan_of(scanned, records, positions)
-  claim total(scanned, key) == rows_where(records, wide => codes_at(wide, positions) == key)
-  claim has_key(scanned, key) == any record in records { codes_at(record.key, positions) == key }
 }

@@ -77,7 +77,6 @@ pub fn load(
   rows.max_row_bytes = system.no_limit
   loop {
     invariant load.catalog.shelf.allowance == store.catalog.shelf.allowance
-    invariant store.catalog.base.is_prefix_of(load.catalog.base)
 
     has_line = lines.next(() => input.next()) catch streams.LineTooLong(_) {
       panic("lines have no limit")

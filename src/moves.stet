@@ -59,14 +59,7 @@ pub proof fn fit_in_targets(summaries: [Outline], targets: [Outline]) {
       and targets.find_where(
         target => target.columns == last.columns and last.pages <= target.pages
       ) is some(at) {
-    others = summaries[..summaries.size - 1]
-    prove every summary in others { summary.columns != last.columns }
-    prove every target in targets {
-      target.columns == last.columns or targets.without(at).has(target)
-    }
-
-    fit_in_targets(others, targets.without(at))
-    sum_without(targets, at, target => target.pages)
+    fit_in_targets(summaries[..summaries.size - 1], targets.without(at))
   }
 }
 
@@ -138,9 +131,6 @@ pub fn forecast(take held: Holdings, targets: [Outline], allowance: Pages) -> Li
 
   var steps = List<Forecast>()
   while next_step(held, targets, allowance) is some(step) {
-    invariant held.finished.all_distinct(summary => summary.columns)
-    invariant can_reach(held.finished, targets, allowance)
-
     match step {
       :build(target) => {
         source = smallest_suitable(held.finished, target.columns)

@@ -117,12 +117,6 @@ pub spec fn Layout.file_has(self, file: [u8], records: [Group]) -> Bool {
     }
 }
 
-// A record stays as it is when more bytes follow it.
-proof fn record_stays(layout: Layout, bytes: [u8], longer: [u8], start: Int, record: Group) {
-  require layout.has_record(bytes, start, record), bytes.is_prefix_of(longer)
-  claim layout.has_record(longer, start, record)
-}
-
 fn put_number(edit out: List<u8>, number: Size, width: Int) {
   require bytes_for(number) <= width
   claim out.size == old out.size + width and (old out).is_prefix_of(out)
@@ -139,9 +133,6 @@ fn Layout.put_record(self, edit page: List<u8>, codes: [Code], count: Size) {
   for at, width in @code_widths {
     invariant page.size == old page.size + @code_widths[..at].sum()
       and (old page).is_prefix_of(page)
-    invariant every done in 0..at {
-      number_at(page, old page.size + @code_widths[..done].sum(), @code_widths[done]) == codes[done]
-    }
 
     put_number(edit page, codes[at], width)
   }
@@ -220,12 +211,6 @@ pub fn PageWriter.finish(take self) -> List<u8> {
 proof fn records_stay(layout: Layout, page: [u8], longer: [u8], records: [Group]) {
   require layout.page_has(page, records), page.is_prefix_of(longer)
   claim layout.page_has(longer, records)
-
-  prove every at, record in records {
-    layout.has_record(longer, at * layout.record_width(), record)
-  } by {
-    record_stays(layout, page, longer, at * layout.record_width(), record)
-  }
 }
 
 // A file of full pages that gains a page gains its records.
@@ -266,13 +251,7 @@ inline fn Field.read(self, page: [u8], start: Int) -> Code {
     if @mask == (1 << (8 * width)) - 1 { result == number_at(page, start + @offset, width) }
   }
 
-  spec at = start + @offset
-  code = page.load_le32(start + @offset) & @mask
-  proof loads_32(page, at)
-  prove little_endian(page[at..at + 1]) == page[at]
-  prove little_endian(page[at..at + 2]) == page[at] + 256 * page[at + 1]
-  prove little_endian(page[at..at + 3]) == page[at] + 256 * page[at + 1] + 65536 * page[at + 2]
-  code
+  page.load_le32(start + @offset) & @mask
 }
 
 // Claims can't name the calls of a closure, so they go through this.

@@ -63,7 +63,6 @@ fn surplus(catalog: Catalog, allowance: Pages) -> List<Columns> {
     spec targets = picks.map(pick => pick.summary)
     prove every summary in unpicked { dropped.has(summary.columns) }
     prove every summary in finished { dropped.has(summary.columns) or targets.has(summary) }
-    prove every summary in kept { finished.has(summary.outline()) }
     proof moves.fit_in_targets(kept.map(summary => summary.outline()), targets)
   }
 

@@ -71,6 +71,9 @@ fn Store.remove_leftovers(self) {
   claim before io.Folder.remove(_, name, _) { not @catalog.needs_file(name) }
 
   in_use = Set.of(@catalog.files().map(file => file.name()))
+
+  // The search is much quicker with this step.
+  prove every file in @catalog.files() { in_use.has(file.name()) }
   for name in @folder.list_names() {
     if is_store_file(name) and not in_use.has(name) { @folder.remove(name) }
   }

@@ -49,6 +49,7 @@ pub fn Window.add(edit self, key: [Code], count: Size) {
     }
   }
 
+  // `holds` needs the type's claims, which are broken while a record is only partly added.
   is_held = @holds(key)
   @records = proof_only(@records + [Group { key, count }])
   if not is_held { return }
@@ -68,10 +69,6 @@ fn Window.trim(edit self) {
   }
 
   keys = @counts.keys().sorted()
-  proof permutation_distinct(keys, @counts.keys(), key => key)
-  prove every at in 0..@limit { keys[at] <= keys[@limit] }
-  prove every at in 0..@limit { keys[at] < keys[@limit] }
-  prove every key in keys { @counts.has(key) }
   first_left_out = keys[@limit]
   prove @holds(first_left_out)
   prove every group: Key {
@@ -81,6 +78,7 @@ fn Window.trim(edit self) {
   @counts.retain((key, _) => key < first_left_out)
   @ceiling = first_left_out
 
+  // The window is still full.
   prove every key in keys[..@limit] { key < first_left_out and @counts.has(key) }
   proof pigeonhole(keys[..@limit], key => key, @counts.keys())
 }
@@ -106,13 +104,18 @@ pub fn Window.finish(take self) -> Batch {
   var groups = @counts.map((key, count) => Group { key, count })
   spec unsorted = groups
   groups.sort_by(group => group.key[..])
+
+  // Sorting loses no group, and repeats none.
   proof permutation_distinct(groups, unsorted, group => group.key)
   prove is_in_order(groups)
   prove every group in groups { @counts.get(group.key) == group.count }
   prove every key, _ in @counts { has_key(unsorted, key) }
   prove every key, _ in @counts { has_key(groups, key) }
+
   spec all = groups
   groups.truncate(@limit)
+
+  // What's cut off, or was left out earlier, comes after the last group that's kept.
   prove is_in_order(groups)
   spec last = if has_more { some(groups[@limit - 1].key) } else { none }
   prove every group in groups {
