@@ -80,6 +80,10 @@ fn next_drop(finished: [Outline], unwanted: [Outline], unbuilt: [Outline]) -> Ou
 pub fn next_step(held: Holdings, targets: [Outline], allowance: Pages) -> Step? {
   proved require held.finished.all_distinct(summary => summary.columns)
   proved require can_reach(held.finished, targets, allowance)
+  proved require held.finished.sum(summary => summary.pages) <= allowance
+
+  // A move can't get stuck.
+  claim never panics
 
   // Nothing is built twice.
   claim if result is :build(target) { not includes(held.finished, target.columns) }
@@ -128,6 +132,7 @@ pub data Forecast { step: Step, source: Columns? = none }
 pub fn forecast(take held: Holdings, targets: [Outline], allowance: Pages) -> List<Forecast> {
   proved require held.finished.all_distinct(summary => summary.columns)
   proved require can_reach(held.finished, targets, allowance)
+  proved require held.finished.sum(summary => summary.pages) <= allowance
 
   var steps = List<Forecast>()
   while next_step(held, targets, allowance) is some(step) {
