@@ -28,7 +28,8 @@
 - A question costs all the pages of what it reads, whatever its filters' values, so the history
   doesn't keep those. Old questions weigh as much as new ones.
 - Of two summaries that save the same per page, the one that saves more in all is picked, and then
-  the one with fewer columns. A pick stays even if later picks take over all of its questions.
+  the one with fewer columns, and then the one whose columns come first in the table. A pick stays
+  even if later picks take over all of its questions.
 - Estimates are exact up to 8,192 groups. A size that's been built or measured replaces its estimate
   until the next load, so a second `plan` may differ a little from the first.
 - Wider summaries are built first, one at a time. An unwanted summary is dropped when its room is
