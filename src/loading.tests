@@ -1,5 +1,5 @@
 import io
-import server/scenarios { check_all_or_nothing, main_host, read_file, write_file }
+import server/scenarios { check_all_or_nothing, main_host, read_file, run_command, write_file }
 import ./helpers { expect_damage, expect_refusal, few_rows, flip_a_bit, header, run, with_store }
 
 test "each load adds its rows" with scenarios {
@@ -32,6 +32,14 @@ test "only the store's own leftovers are removed" with scenarios {
     write_file("db/rows-to-check", "someone's notes")
     run("load -", few_rows)
     expect read_file("db/rows-99") is none and read_file("db/rows-to-check") is not none
+  })
+}
+
+test "a CSV file in the store's folder outlasts its load" with scenarios {
+  with_store(() => {
+    write_file("db/rows-2026", few_rows)
+    _ = run_command("db load db/rows-2026")
+    expect read_file("db/rows-2026") == few_rows
   })
 }
 
