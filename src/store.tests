@@ -1,6 +1,9 @@
-import server/scenarios { check_all_or_nothing, check_concurrent, write_file }
+import server/scenarios {
+  check_all_or_nothing, check_concurrent, read_file_bytes, run_command, write_file,
+}
 import ./helpers {
-  expect_damage, expect_refusal, flip_a_bit, header, run, with_machine, with_plan, with_store,
+  expect_damage, expect_refusal, few_rows, flip_a_bit, header, run, with_machine, with_plan,
+  with_store,
 }
 
 test "a store remembers its columns" with scenarios {
@@ -96,4 +99,38 @@ test "a store from the first release still reads, and its move resumes" with sce
     expect run("count term=t3 department=d7") == "count\n4\n"
     expect run("repair") == "Every summary matches the base table.\n"
   })
+}
+
+// Something that a user puts in the store's folder, under a name like those of the store's files.
+data Stray {
+  kind: files.FileKind,
+  number: Int where 0 <= it <= 12,
+  digits: Int where 1 <= it <= 2,
+  is_folder: Bool,
+  contents: List<u8>,
+}
+
+fn Stray.expect_to_outlast(self, command: Command) {
+  name = "db/{@kind.name}-{@number.zero_pad(@digits)}"
+  if read_file_bytes(name) is not none { return }
+  path = if @is_folder { "{name}/notes" } else { name }
+  write_file(path, @contents)
+  _ = run_command(command.arguments)
+  expect read_file_bytes(path) == @contents
+}
+
+test "no command removes or changes what a user put in the folder" (
+  stray: Stray,
+  command: Command,
+  is_new: Bool,
+) with scenarios {
+  set_time_limit(120s)
+  if is_new {
+    with_store(() => {
+      write_file("more.csv", few_rows)
+      stray.expect_to_outlast(command)
+    })
+  } else {
+    in_the_middle_of_a_move(() => stray.expect_to_outlast(command))
+  }
 }
