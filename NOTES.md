@@ -40,6 +40,9 @@
 - Commands on one store take turns, so a count waits for a running `apply` or `load`.
 - A count that can't be recorded, as on a full disk, fails. `--no-record` needs no write access.
 - A damaged summary fails the count, and isn't passed over in silence. `repair` drops it.
+- The names `rows-N`, `values-N` and `summary-N` are the store's. If a file with such a name fails
+  the store's checksum and isn't in its catalog, every change is refused until it's moved away. The
+  exception is the very file that `apply` is about to begin, which is taken for a torn write.
 - Loading a file twice adds its rows twice. After a load that was interrupted or exited with 3,
   `report` shows whether they were added.
 - Values are compared and sorted as bytes, and may be empty. A CSV file's blank lines are skipped.

@@ -259,6 +259,13 @@ pub fn Catalog.new_file(edit self, kind: FileKind) -> FileId {
   FileId { kind, number: @next_file - 1 }
 }
 
+// Says whether a step that was never committed could have begun a summary in this file.
+pub fn Catalog.may_have_begun(self, id: FileId) -> Bool {
+  id == FileId { kind: :summary, number: @next_file }
+    and @shelf.half_built is none
+    and @next_step() is :build(_)
+}
+
 pub fn Catalog.new_summary_file(edit self, columns: Columns) -> PageFile {
   id = @new_file(:summary)
   PageFile { id, columns, layout: @summary_layout(columns), records: 0 }

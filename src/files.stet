@@ -9,10 +9,11 @@ pub data FileId { kind: FileKind, number: Size }
 
 pub fn FileId.name(self) -> Text { "{@kind.name}-{@number}" }
 
-// Says whether the store could have given a file this name.
-pub fn is_store_file(name: Str) -> Bool {
-  (kind, some(number)) = name.cut('-') else return false
-  FileKind.from_name(kind) is not none and number.to_u64() is not none
+// Returns none unless the store could have given a file this name.
+pub fn FileId.from_name(name: Str) -> FileId? {
+  (kind, number) = name.cut('-')
+  id = FileId { kind: try FileKind.from_name(kind), number: try Size.of(try number?.to_int()) }
+  if id.name() == name { id } else { none }
 }
 
 // A part of the base table, or a summary.

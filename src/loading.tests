@@ -1,5 +1,5 @@
 import io
-import server/scenarios { check_all_or_nothing, main_host, read_file, run_command, write_file }
+import server/scenarios { check_all_or_nothing, main_host, read_file, read_file_bytes, write_file }
 import ./helpers { expect_damage, expect_refusal, few_rows, flip_a_bit, header, run, with_store }
 
 test "each load adds its rows" with scenarios {
@@ -28,17 +28,27 @@ test "a file with a mistake adds nothing" with scenarios {
 
 test "only the store's own leftovers are removed" with scenarios {
   with_store(() => {
-    write_file("db/rows-99", "left by a crash")
+    // This load has written two files of rows by the time that it finds the mistake.
+    write_file("rows.csv", header + "a,b,c,d\n".repeat(2) + "a,b\n")
+    main_host().run_function(() => {
+      var opened = store.open_to_edit("db")
+      expect load(edit opened, io.reader("rows.csv"), cells_per_file: 4) fails Refused { .. }
+    })
+
+    expect read_file_bytes("db/rows-2") is not none
     write_file("db/rows-to-check", "someone's notes")
-    run("load -", few_rows)
-    expect read_file("db/rows-99") is none and read_file("db/rows-to-check") is not none
+    run("history clear")
+    expect read_file_bytes("db/rows-2") is none and read_file("db/rows-to-check") is not none
   })
 }
 
 test "a CSV file in the store's folder outlasts its load" with scenarios {
   with_store(() => {
     write_file("db/rows-2026", few_rows)
-    _ = run_command("db load db/rows-2026")
+    expect_refusal(
+      "load db/rows-2026",
+      "\"db/rows-2026\" is only named like the store's files; move it away",
+    )
     expect read_file("db/rows-2026") == few_rows
   })
 }

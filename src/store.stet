@@ -1,12 +1,12 @@
 // The store's folder. No other module touches its files.
 //
-// A change first makes its new files durable, and then saves the catalog that names them. Whatever
-// the catalog doesn't name is removed, both after a change and before the next one.
+// A change first makes its new files durable, and then saves the catalog that names them. Then it
+// removes the files that it dropped. What an interrupted change leaves is removed before the next.
 import bytes { Bytes }
 import io
 import ./catalog { Catalog, sealed, unsealed }
 import ./columns
-import ./files { FileId, PageFile, is_store_file }
+import ./files { FileId, PageFile }
 import ./pages { Code, Layout, PageAddress, Pages, is_intact, page_size }
 import ./problems { Damaged, Refused }
 import ./shelf { Summary }
@@ -67,16 +67,43 @@ pub fn open_to_edit(path: Path) -> Store {
   store
 }
 
-fn Store.remove_leftovers(self) {
+// Says whether the store wrote this file. A name doesn't show that, since a user may choose any.
+fn Store.wrote(self, id: FileId) -> Bool {
+  if @folder.stat(id.name())?.kind != :file { return false }
+  if id.kind == :values { return unsealed(@folder.read(id.name())) is not none }
+
+  // A build's first step is the only write that may leave a file with a torn first page.
+  if @catalog.may_have_begun(id) { return true }
+  page = @folder.open(id.name()).read_exact(0, page_size) else return false
+  is_intact(page, PageAddress { file: id.number, number: 0 })
+}
+
+// Removes those of these files that the catalog does without.
+fn Store.remove_unneeded(self, files: [FileId]) {
   claim before io.Folder.remove(_, name, _) { not @catalog.needs_file(name) }
 
   in_use = Set.of(@catalog.files().map(file => file.name()))
 
   // The search is much quicker with this step.
   prove every file in @catalog.files() { in_use.has(file.name()) }
-  for name in @folder.list_names() {
-    if is_store_file(name) and not in_use.has(name) { @folder.remove(name) }
+  for file in files {
+    if not in_use.has(file.name()) { @folder.remove(file.name()) }
   }
+}
+
+// Any other file with such a name is refused, since a later change might write over it.
+fn Store.remove_leftovers(self) {
+  in_use = Set.of(@catalog.files())
+  leftovers =
+    @folder.list_names().filter_map(name => FileId.from_name(name)).filter(id => not in_use.has(id))
+  for id in leftovers {
+    if not @wrote(id) {
+      name = @folder.name_of(id.name())
+      fail Refused { message: "\"{name}\" is only named like the store's files; move it away" }
+    }
+  }
+
+  @remove_unneeded(leftovers)
 }
 
 pub fn Store.commit(edit self, take catalog: Catalog) {
@@ -91,9 +118,10 @@ pub fn Store.commit(edit self, take catalog: Catalog) {
     io.Folder.save returned _ and not catalog.needs_file(name)
   }
 
+  earlier_files = @catalog.files()
   @folder.save(catalog_name, sealed(bytes.encode(catalog)))
   @catalog = catalog
-  @remove_leftovers()
+  @remove_unneeded(earlier_files)
 }
 
 // Commits a change to the catalog, unless it fails.
