@@ -1,5 +1,7 @@
 import io
-import server/scenarios { check_all_or_nothing, main_host, read_file, read_file_bytes, write_file }
+import server/scenarios {
+  check_all_or_nothing, main_host, read_file, read_file_bytes, start_command, wait, write_file,
+}
 import ./helpers { expect_damage, expect_refusal, few_rows, flip_a_bit, header, run, with_store }
 
 test "each load adds its rows" with scenarios {
@@ -50,6 +52,21 @@ test "a CSV file in the store's folder outlasts its load" with scenarios {
       "\"db/rows-2026\" is only named like the store's files; move it away",
     )
     expect read_file("db/rows-2026") == few_rows
+  })
+}
+
+test "a load can be piped from a count of the same store" with scenarios {
+  with_store(() => {
+    run("load -", few_rows)
+    loader = start_command("db load -")
+    loader.type_text("term,department,level,residency,count\n")
+    wait(1s)
+
+    counter = start_command("db count term department level residency term=spring")
+    expect counter.wait_for_exit(10s) == 0
+    loader.type_text(counter.stdout().lines()[1])
+    loader.close_input()
+    expect loader.wait_for_exit(10s) == 0 and run("count term=spring") == "count\n2\n"
   })
 }
 
