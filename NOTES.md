@@ -37,7 +37,9 @@
 - A new store's allowance is 0. K, M and G are powers of 1,024, and a part of a page is dropped.
 - Changing the allowance ends the move. Lowering it also drops what's half-built, and if the rest
   don't fit, keeps those that would be picked under the new allowance.
-- Commands on one store take turns, so a count waits for a running `apply` or `load`.
+- Commands on one store take turns, so a count waits for a `load`, or for a step of `apply`. None
+  holds the store while it waits for a pipe. So a load from a pipe first copies all of it to the
+  store's disk, and needs room for that until it ends.
 - A count that can't be recorded, as on a full disk, fails. `--no-record` needs no write access.
 - A damaged summary fails the count, and isn't passed over in silence. `repair` drops it.
 - The names `rows-N`, `values-N` and `summary-N` are the store's. If a file with such a name fails

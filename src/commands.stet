@@ -1,5 +1,5 @@
-// Each command opens the store, and returns what to print. The store is closed by then, so a slow
-// reader of the output holds nobody up.
+// Each command opens the store, and returns what to print. None waits for its input or its output
+// while the store is open, since the other end of the pipe may be waiting for the store.
 import cli
 import io
 import settings
@@ -17,9 +17,16 @@ import ./sizing
 import ./store { Store }
 
 pub fn load(folder: Path, file: Path?) -> Text {
+  input = io.reader_or_stdin(file)
+  if input.size() is not none { return load_file(folder, input) }
+  spooled = store.spool(folder, input)
+  load_file(folder, spooled.reader())
+}
+
+fn load_file(folder: Path, take input: io.Reader) -> Text {
   var opened = store.open_to_edit(folder)
   had_summaries = opened.catalog.shelf.used_pages() > 0
-  rows = loading.load(edit opened, io.reader_or_stdin(file))
+  rows = loading.load(edit opened, input)
   var text = "Loaded {rows.with_noun("row")}.\n"
   if had_summaries and rows > 0 {
     text.add("The summaries were out of date, so they were dropped. Run `plan` again.\n")
@@ -37,6 +44,12 @@ pub data CountOptions {
 pub CountOptions is cli.Cli
 
 pub fn count(folder: Path, words: [Text], options: CountOptions) -> Text {
+  (answer, explanation) = answer_and_explain(folder, words, options)
+  if options.explain { io.print_error(explanation) }
+  answer
+}
+
+fn answer_and_explain(folder: Path, words: [Text], options: CountOptions) -> (Text, Text) {
   claim before Store.scan(scanned, read, needed, _) {
     if options.base {
       read == scanned.catalog.base
@@ -59,12 +72,11 @@ pub fn count(folder: Path, words: [Text], options: CountOptions) -> Text {
   }
 
   answer = counting.answer(opened, source.files, question)
-  if options.explain { io.print_error(report.explanation(opened.catalog, source)) }
   if not options.no_record {
     opened.change((edit catalog) => history.record(edit catalog.history, question, 1))
   }
 
-  answer
+  (answer, report.explanation(opened.catalog, source))
 }
 
 pub fn add_history(folder: Path, file: Path?) {
@@ -100,25 +112,37 @@ pub fn plan(folder: Path, max_unions: Size) -> Text {
   report.plan(opened.catalog, picks)
 }
 
-// Passes each step's line to `tell` as soon as that step is durable.
+// What `apply` tells of a step, and whether that step ended the move.
+data Taken { line: Text, is_last: Bool }
+
+// Returns none if there's no plan.
+fn take_step(folder: Path, step_pages: SummaryPages) -> Taken? {
+  var opened = store.open_to_edit(folder)
+  progress = try building.take_step(edit opened, step_pages)
+  Taken { line: report.progress(opened.catalog, progress), is_last: opened.catalog.plan is none }
+}
+
+// Passes each step's line to `tell` as soon as that step is durable. Other commands may run between
+// the steps.
 pub fn apply<E>(
   folder: Path,
   max_steps: Int?,
   step_pages: SummaryPages,
   tell: fn(Str) fails E,
 ) -> Text {
-  var opened = store.open_to_edit(folder), steps = 0
-  if opened.catalog.plan is none { return "There's no move to make. `plan` starts one.\n" }
-  while max_steps != steps and building.take_step(edit opened, step_pages) is some(progress) {
-    tell(report.progress(opened.catalog, progress))
+  var steps = 0
+  while max_steps != steps {
+    taken = take_step(folder, step_pages) else {
+      if steps > 0 { return "Another command ended the move.\n" }
+      return "There's no move to make. `plan` starts one.\n"
+    }
+
+    tell(taken.line)
+    if taken.is_last { return "The move is over.\n" }
     steps += 1
   }
 
-  if opened.catalog.plan is none {
-    "The move is over.\n"
-  } else {
-    "The move isn't over. Run `apply` to carry on.\n"
-  }
+  "The move isn't over. Run `apply` to carry on.\n"
 }
 
 pub fn repair(folder: Path) -> Text {

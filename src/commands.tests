@@ -62,7 +62,36 @@ test "crashes in a move never break the allowance or change a count" {
   })
 }
 
-const changes_in_a_move = 80
+test "another command may run between any two steps of a move" {
+  prepare()
+  _ = allow("db", "16K")
+  _ = plan("db", sizing.usual_max_unions)
+  io.save("more.csv", as_csv(campus_rows(1)))
+  (turn, other) = (each(1..7), each("count", "plan", "allow", "load", "apply"))
+  var steps = 0
+  always(files_fit_the_allowance, () => {
+    ending = apply("db", none, 1, _ => {
+      steps += 1
+      if steps != turn { return }
+      _ = match other {
+        "count" =>
+          count("db", ["term"], CountOptions { base: false, explain: false, no_record: false })
+        "plan" => plan("db", sizing.usual_max_unions)
+        "allow" => allow("db", "8K")
+        "load" => load("db", "more.csv")
+        else => apply("db", none, 1, _ => {})
+      }
+    })
+
+    goes_on = other is "count" | "plan"
+    expect ending
+      == if goes_on { "The move is over.\n" } else { "Another command ended the move.\n" }
+  })
+
+  expect answers(base: false) == answers(base: true)
+}
+
+const changes_in_a_move = 90
 
 test "nor does a power cut at any point of a move" {
   set_time_limit(120s)

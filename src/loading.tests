@@ -81,8 +81,9 @@ test "a damaged list of values is reported" with scenarios {
 test "whatever fails, a load adds all of its rows or none" with scenarios {
   with_store(() => {
     run("load -", few_rows)
-    write_file("more.csv", "{header}winter,law,graduate,local\n")
-    check_all_or_nothing("db load more.csv", reads: [
+    more = "{header}winter,law,graduate,local\n"
+    write_file("more.csv", more)
+    check_all_or_nothing("db load {each("more.csv", "-")}", input: more, reads: [
       "db report",
       "db count term department --no-record",
     ])

@@ -17,6 +17,7 @@ claim never uses files except [
   store.create,
   store.open_to_read,
   store.open_to_edit,
+  store.spool,
   Store.commit,
   Store.write_values,
   Store.write_rows,

@@ -3,6 +3,7 @@
 // A change first makes its new files durable, and then saves the catalog that names them. Then it
 // removes the files that it dropped. What an interrupted change leaves is removed before the next.
 import bytes { Bytes }
+import file_changes
 import io
 import ./catalog { Catalog, sealed, unsealed }
 import ./columns
@@ -52,6 +53,17 @@ pub fn open_to_read(path: Path) -> Store {
 pub fn read(path: Path) -> Catalog {
   store = open_to_read(path)
   take store.catalog
+}
+
+// Copies all of `input` to a file on the store's disk, without holding the store. The file has no
+// name, so it's gone once it's closed.
+pub fn spool(path: Path, take input: io.Reader) -> io.File {
+  claim never uses files except [files.read, file_changes.create_unnamed, io.File.add]
+
+  _ = read_catalog(io.Folder.open_to_read(path))  // A wrong folder is refused before the wait.
+  file = file_changes.create_unnamed(path)
+  for chunk in take input { file.add(chunk) }
+  file
 }
 
 pub fn open_to_edit(path: Path) -> Store {
