@@ -44,6 +44,16 @@ test "only the store's own leftovers are removed" with scenarios {
   })
 }
 
+test "what a killed load was saving is removed by the next change" with scenarios {
+  with_store(() => {
+    unfinished = "db/.rows-1.0f1b74eeed4e20e2.saving~"  // A real kill left this name.
+    write_file(unfinished, "some of the pages")
+    write_file("db/.notes", "mine")
+    run("history clear")
+    expect read_file(unfinished) is none and read_file("db/.notes") == "mine"
+  })
+}
+
 test "a CSV file in the store's folder outlasts its load" with scenarios {
   with_store(() => {
     write_file("db/rows-2026", few_rows)
