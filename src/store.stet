@@ -76,6 +76,7 @@ pub fn open_to_edit(path: Path) -> Store {
   folder.sync()
   store = Store { folder, lock, catalog }
   store.remove_leftovers()
+  _ = file_changes.remove_temps(path)
   store
 }
 
