@@ -1,0 +1,52 @@
+#!/bin/sh
+# A long history, and an allowance with room for hundreds of summaries, take seconds.
+set -eu
+
+fail() { echo "$1"; exit 1; }
+
+# Runs a command in at most this many seconds of CPU time, which a busy machine doesn't add to.
+within() {
+  seconds=$1
+  shift
+  (ulimit -t "$seconds"; exec "$PROGRAM" db "$@" > output) || fail "\`$*\` took over $seconds s, or failed"
+}
+
+random='function draw() { seed = seed * 48271 % 2147483647; return seed / 2147483647 } BEGIN { seed = 1 }'
+
+# Makes a store with this many rows, and a column for each of these numbers of values.
+make_store() {
+  awk -v rows="$1" -v values="$2" "$random"'
+    BEGIN {
+      width = split(values, counts)
+      for (row = 0; row <= rows; row++) {
+        for (at = 1; at <= width; at++) {
+          printf "%s%s", row ? int(counts[at] * draw() * draw()) : "c" at, at < width ? "," : "\n"
+        }
+      }
+    }' > rows.csv
+  rm -rf db
+  "$PROGRAM" db create $(head -n 1 rows.csv | tr , ' ')
+  "$PROGRAM" db load rows.csv
+  "$PROGRAM" db allow 1G
+}
+
+# Adds this many questions. Each has up to `most` of the first `width` columns.
+ask() {
+  awk -v questions="$1" -v most="$2" -v width="$3" "$random"'
+    BEGIN {
+      while (questions-- > 0) {
+        printf "%d", 1 + 50 * draw()
+        wanted = 1 + int(most * draw())
+        for (at = width; at > 0; at--) if (draw() * at < wanted) { printf " c%d", at; wanted-- }
+        print ""
+      }
+    }' | "$PROGRAM" db history add -
+}
+
+# Dozens of these summaries outgrow their estimates, and the picks are made again each time.
+make_store 100000 "30 40 4 3 2 6 5 8 2 3 12 2"
+ask 1500 6 12
+within 40 plan
+within 40 apply
+[ "$(grep -c '^Found' output)" -ge 20 ] || fail "too few estimates were wrong to show anything"
+grep -qx 'The move is over.' output || fail "the move isn't over"
