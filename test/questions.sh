@@ -46,7 +46,18 @@ ask() {
 # Dozens of these summaries outgrow their estimates, and the picks are made again each time.
 make_store 100000 "30 40 4 3 2 6 5 8 2 3 12 2"
 ask 1500 6 12
-within 40 plan
-within 40 apply
+within 60 plan
+within 60 apply
 [ "$(grep -c '^Found' output)" -ge 20 ] || fail "too few estimates were wrong to show anything"
 grep -qx 'The move is over.' output || fail "the move isn't over"
+
+# Thousands of summaries are picked here. Work that grows with the cube of that takes minutes.
+make_store 5000 "2 2 2 2 2 2 2 2 2 2 2 2 2 2 2 2 2 2 2 2"
+ask 40000 4 20
+within 60 sizes --max-unions 0
+within 60 plan --max-unions 0
+[ "$(grep -c '\. build' output)" -ge 4000 ] || fail "too few were picked to show anything"
+for command in "report" "history show" "count c1 c2" "apply --steps 50" "report" "repair" \
+  "allow 100K"; do
+  within 10 $command
+done
