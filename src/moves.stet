@@ -37,6 +37,15 @@ fn includes(summaries: [Outline], columns: Columns) -> Bool {
   summaries.any(summary => summary.columns == columns)
 }
 
+// Returns those of the `summaries` that aren't among the `others`. A forecast does this for each of
+// its steps, so it can't afford to compare every pair.
+fn apart_from(summaries: [Outline], others: [Outline]) -> List<Outline> {
+  claim result == summaries.filter(summary => not includes(others, summary.columns))
+
+  left_out = Set.of(others.map(other => other.columns[..]))
+  summaries.filter(summary => not left_out.has(summary.columns))
+}
+
 // Says that one of the `targets` has these columns, and sets aside at least this many pages.
 pub spec fn sets_aside(targets: [Outline], columns: Columns, pages: Int) -> Bool {
   any target in targets { target.columns == columns and pages <= target.pages }
@@ -71,8 +80,9 @@ fn next_build(half_built: Columns?, unbuilt: [Outline]) -> Outline? {
 
 // Chooses the largest, but spares those that a build would read for as long as there are others.
 fn next_drop(finished: [Outline], unwanted: [Outline], unbuilt: [Outline]) -> Outline? {
-  sources = unbuilt.filter_map(target => smallest_suitable(finished, target.columns))
-  unwanted.min_by(summary => (sources.any(at => finished[at] == summary), -summary.pages))
+  read = unbuilt.filter_map(target => smallest_suitable(finished, target.columns))
+  sources = Set.of(read.map(at => finished[at].columns))
+  unwanted.min_by(summary => (sources.has(summary.columns), -summary.pages))
 }
 
 // Returns none once the move is over. An unwanted summary stays until its room is needed, since it
@@ -108,13 +118,13 @@ pub fn next_step(held: Holdings, targets: [Outline], allowance: Pages) -> Step? 
 
   if held.half_built is some(columns) and not includes(targets, columns) { return :drop(columns) }
 
-  unbuilt = targets.filter(target => not includes(held.finished, target.columns))
+  unbuilt = apart_from(targets, held.finished)
   room = allowance - held.finished.sum(summary => Int(summary.pages))
   if next_build(held.half_built, unbuilt) is some(target) and target.pages <= room {
     return :build(target)
   }
 
-  unwanted = held.finished.filter(summary => not includes(targets, summary.columns))
+  unwanted = apart_from(held.finished, targets)
   if next_drop(held.finished, unwanted, unbuilt) is some(summary) { return :drop(summary.columns) }
 
   // Only targets are left, so there would have been room for one that's unbuilt.

@@ -69,8 +69,9 @@ fn Picker.benefit(self, summary: Outline) -> i128 {
 }
 
 // Of two that save the same per page, the one that saves more in all is better.
-fn Pick.is_better_than(self, other: Pick) -> Bool {
-  (@benefit * other.summary.pages, @benefit) > (other.benefit * @summary.pages, other.benefit)
+fn takes_lead(summary: Outline, benefit: i128, best: Pick?) -> Bool {
+  leader = best else return benefit > 0
+  (benefit * leader.summary.pages, benefit) > (leader.benefit * summary.pages, leader.benefit)
 }
 
 // Says that `pick` saves at least as much per page as `rival` would, after `earlier`.
@@ -95,6 +96,17 @@ spec fn is_best(
     }
 }
 
+// Says that no candidate would save more than its ceiling, after `earlier`.
+spec fn are_ceilings(
+  workload: Workload,
+  earlier: [Pick],
+  candidates: [Outline],
+  ceilings: [i128],
+) -> Bool {
+  ceilings.size == candidates.size
+    and every at, summary in candidates { saving(workload, earlier, summary) <= ceilings[at] }
+}
+
 spec fn nothing_saves(
   workload: Workload,
   candidates: [Outline],
@@ -106,7 +118,12 @@ spec fn nothing_saves(
   }
 }
 
-fn Picker.best(self, candidates: [Outline], room: Int) -> Pick? {
+// A summary never saves more for coming later. So each of `ceilings` is what its candidate saved
+// when that was last worked out, and it's worked out again only if so much would take the lead.
+fn Picker.best(self, candidates: [Outline], edit ceilings: [i128], room: Int) -> Pick? {
+  proved require are_ceilings(@workload, @picks, candidates, ceilings)
+
+  claim are_ceilings(@workload, @picks, candidates, ceilings)
   claim if result is some(pick) {
     is_best(@workload, candidates, @picks, room, pick)
   } else {
@@ -114,12 +131,10 @@ fn Picker.best(self, candidates: [Outline], room: Int) -> Pick? {
   }
 
   var best: Pick? = none
-  for summary in candidates {
-    if summary.pages > room { continue }
-    pick = Pick { summary, benefit: @benefit(summary) }
-    if pick.benefit > 0 and (best is not some(leader) or pick.is_better_than(leader)) {
-      best = pick
-    }
+  for at, summary in candidates {
+    if summary.pages > room or not takes_lead(summary, ceilings[at], best) { continue }
+    ceilings[at] = @benefit(summary)
+    if takes_lead(summary, ceilings[at], best) { best = Pick { summary, benefit: ceilings[at] } }
   }
 
   best
@@ -152,7 +167,8 @@ pub fn pick(workload: Workload, candidates: [Outline], allowance: Pages) -> List
   claim result.sum(chosen => chosen.benefit) == reading(workload, []) - reading(workload, result)
 
   var picker = Picker.new(workload), room: Int = allowance
-  while picker.best(candidates, room) is some(best) {
+  var ceilings = candidates.map(summary => picker.benefit(summary))
+  while picker.best(candidates, edit ceilings, room) is some(best) {
     invariant picker.workload == workload and 0 <= room == allowance - pages_of(picker.picks)
 
     proof saving_is_the_difference(workload, picker.picks, best)
