@@ -108,6 +108,18 @@ test "columns are found by name, and others are ignored" with scenarios {
   })
 }
 
+test "columns that are ignored may share a name, and the table's may not" with scenarios {
+  with_store(() => {
+    run("load -", "id,term,department,id,level,residency\n7,fall,art,12,phd,local\n")
+    expect run("count department level") == "department,level,count\nart,phd,1\n"
+    expect_refusal(
+      "load -",
+      "the file has more than one \"term\" column",
+      "term,{header}spring,fall,art,phd,local\n",
+    )
+  })
+}
+
 test "a long load is split into files, whose codes get wider as values are added" with scenarios {
   with_store(() => {
     rows = List.filled_by(600, n => "fall,d{n / 2},phd,local\n")
