@@ -61,6 +61,10 @@ fn Load.write_new_values(edit self, store: Store) {
 
 fn find_cells(catalog: Catalog, header: [Text]) -> List<Int> {
   catalog.columns.map(column => {
+    if header.count(name => name == column.name) > 1 {
+      fail Refused { message: "the file has more than one \"{column.name}\" column" }
+    }
+
     header.find(column.name)
       else fail Refused { message: "the file has no \"{column.name}\" column" }
   })
@@ -73,8 +77,12 @@ pub fn load(
   cells_per_file: Int = usual_cells_per_file,
 ) -> Int {
   var load = Load.new(store), cells = List<Int>()
-  var lines = streams.LineReader.new(system.no_limit), rows = csv.named_line_reader(',')
-  rows.max_row_bytes = system.no_limit
+  var lines = streams.LineReader.new(system.no_limit)
+  var rows = csv.named_line_reader_with(csv.Options {
+    header_rules: csv.HeaderRules { duplicate_names: :first },  // `find_cells` checks the table's.
+    max_row_bytes: system.no_limit,
+  })
+
   loop {
     invariant load.catalog.shelf.allowance == store.catalog.shelf.allowance
 
