@@ -1,4 +1,4 @@
-import server/scenarios { remove_file, write_file }
+import server/scenarios { read_file_bytes, remove_file, write_file }
 import ./helpers {
   as_csv, campus_rows, expect_damage, flip_a_bit, header, plan_with_wrong_estimates, run,
   summary_pages_on_disk, with_campus, with_plan, with_store,
@@ -149,6 +149,16 @@ test "a damaged summary is never counted, and can be dropped and built again" wi
     run("plan")
     run("apply")
     expect summary_pages_on_disk() == 4 and run("count term department") == answer
+  })
+}
+
+test "repair drops a summary whose file has grown" with scenarios {
+  with_plan(() => {
+    run("apply")
+    pages = read_file_bytes("db/summary-7") else panic("it was built")
+    write_file("db/summary-7", pages + pages)
+    expect run("repair").starts_with("Dropped (term, department, level).\n")
+    expect summary_pages_on_disk() == 2
   })
 }
 
