@@ -162,6 +162,52 @@ test "repair drops a summary whose file has grown" with scenarios {
   })
 }
 
+type FewPages = Int where 0 <= it <= 3
+type Offset = Int where 0 <= it < 4096
+
+type Mishap =
+  | flip(page: FewPages, Offset)
+  | cut(page: FewPages, Offset)
+  | grow(pages: FewPages, Offset)
+
+fn Mishap.strike(self, take file: List<u8>) -> List<u8> {
+  match self {
+    :flip(page, offset) => file[(page * page_size + offset) % file.size] ^= 1
+    :cut(page, offset) => file.truncate((page * page_size + offset) % file.size)
+    :grow(pages, offset) => file.grow_by(pages * page_size + offset + 1, 0)
+  }
+
+  file
+}
+
+test "whatever befalls a summary's file, repair puts the allowance and the counts right" (
+  mishap: Mishap,
+  is_half_built: Bool,
+) with scenarios {
+  set_time_limit(120s)
+  with_plan(() => {
+    run("apply --steps {if is_half_built { 2 } else { 9 }} --step-pages 1")
+    pages = read_file_bytes("db/summary-7") else panic("it was begun")
+    write_file("db/summary-7", mishap.strike(pages))
+    run("repair")
+    expect summary_pages_on_disk() <= 4
+
+    run("plan")
+    run("apply")
+    expect summary_pages_on_disk() == 4
+    expect run("count term department level") == run("count term department level --base")
+  })
+}
+
+test "repair keeps a half-built summary that has an interrupted step's pages" with scenarios {
+  with_plan(() => {
+    run("apply --steps 2 --step-pages 1")
+    pages = read_file_bytes("db/summary-7") else panic("it was begun")
+    write_file("db/summary-7", pages + pages)
+    expect run("repair") == "Every summary matches the base table.\n"
+  })
+}
+
 test "a build doesn't resume in a file that has lost its pages" with scenarios {
   with_plan(() => {
     run("apply --steps 2 --step-pages 1")
