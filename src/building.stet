@@ -171,10 +171,19 @@ fn matches_base(store: Store, summary: Summary) -> Bool {
   true
 }
 
-// Drops each summary that doesn't match the base table, and returns those.
+// Says whether a summary's file is longer than any step could have made it. An interrupted one may
+// have added to a half-built summary, as far as the room that the finished ones leave.
+fn has_grown(store: Store, summary: Summary) -> Bool {
+  shelf = store.catalog.shelf
+  is_half_built = shelf.half_built?.summary == summary
+  room = if is_half_built { shelf.allowance - shelf.finished_pages() } else { summary.pages }
+  store.is_longer_than(summary.file.id, room)
+}
+
+// Drops each summary that has grown or doesn't match the base table, and returns those.
 pub fn drop_damaged(edit store: Store) -> List<Columns> {
   damaged = store.catalog.shelf.all()
-    .filter(summary => not matches_base(store, summary))
+    .filter(summary => has_grown(store, summary) or not matches_base(store, summary))
     .map(summary => summary.file.columns)
   for columns in damaged { drop(edit store, columns) }
   damaged

@@ -220,6 +220,10 @@ pub fn Store.has_pages(self, id: FileId, first: Pages, pages: [u8]) -> Bool {
   file.read_exact(first * page_size, pages.size) is some(found) and found == pages
 }
 
+pub fn Store.is_longer_than(self, id: FileId, pages: Int) -> Bool {
+  @folder.stat(id.name()) is some(found) and found.size > pages * page_size
+}
+
 // Calls `visit` for each record of these files, with its codes for the `needed` columns, and its
 // count.
 pub fn Store.scan<E>(self, source: [PageFile], needed: [Int], visit: fn([Code], Size) fails E) {
