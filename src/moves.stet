@@ -109,6 +109,11 @@ pub fn next_step(held: Holdings, targets: [Outline], allowance: Pages) -> Step? 
     columns == target.columns
   }
 
+  // A drop always gets somewhere.
+  claim if result is :drop(columns) {
+    held.half_built == columns or includes(held.finished, columns)
+  }
+
   // Nothing that was picked is dropped, and a move ends with just what was picked.
   claim if result is :drop(columns) { not includes(targets, columns) }
   claim if result is none {

@@ -17,6 +17,13 @@ pub fn pick_targets(
   workload: Workload,
   estimates: [Outline],
 ) -> ignorable List<Pick> {
+  // The move is to the very picks that are shown. There's none only if they're all finished.
+  claim if catalog.plan is some(planned) {
+    planned.targets == result.map(pick => pick.summary)
+  } else {
+    every pick in result { catalog.shelf.has_finished(pick.summary.columns) }
+  }
+
   candidates = estimates.map(estimate => catalog.known_outline(estimate.columns) else estimate)
   picks = picking.pick(workload, candidates, catalog.shelf.allowance)
   catalog.start_plan(Plan { workload, candidates, targets: picks.map(pick => pick.summary) })
