@@ -1,7 +1,7 @@
-import server/scenarios { read_file_bytes, remove_file, write_file }
+import server/scenarios { CommandResult, read_file_bytes, remove_file, run_command, write_file }
 import ./helpers {
   as_csv, campus_rows, expect_damage, flip_a_bit, header, plan_with_wrong_estimates, run,
-  summary_pages_on_disk, with_campus, with_plan, with_store,
+  summary_pages_on_disk, with_campus, with_plan, with_store, with_three_columns,
 }
 
 test "a move can stop after any step, and resume" with scenarios {
@@ -224,5 +224,26 @@ test "a damaged base table doesn't cost the summaries" with scenarios {
     flip_a_bit("rows-1")
     expect_damage("repair", "rows-1")
     expect summary_pages_on_disk() == 4
+  })
+}
+
+test "repair names damaged rows and values, even if there's no summary" with scenarios {
+  with_three_columns(() => {
+    write_file("db/values-2", "damaged\n")
+    expect_damage("repair", "values-2")
+    write_file("db/rows-1", "damaged\n")
+    expect run_command("db repair") == CommandResult {
+      exit_code: 3,
+      stderr: "summaries: \"db/rows-1\" is damaged\nsummaries: \"db/values-2\" is damaged\n",
+    }
+  })
+}
+
+test "repair doesn't pass a store that has lost a list of values" with scenarios {
+  with_plan(() => {
+    run("apply")
+    remove_file("db/values-2")
+    expect run_command("db repair")
+      == CommandResult { exit_code: 3, stderr: "summaries: \"db/values-2\" is damaged\n" }
   })
 }

@@ -76,6 +76,18 @@ pub fn with_campus(scene: fn()) {
   })
 }
 
+// Starts with a table of 2 pages, in which each of the three columns has two values.
+pub fn with_three_columns(scene: fn()) {
+  with_machine(() => {
+    run("create term level residency")
+    rows = "f,u,i\ns,u,i\nf,g,i\ns,g,i\nf,u,o\ns,u,o\nf,g,o\ns,g,o\n".repeat(175)
+    expect run("load -", "term,level,residency\n{rows}") == "Loaded 1,400 rows.\n"
+    run("history add -", "5 term\n3 level\n1 residency\n")
+    run("allow 4K")
+    scene()
+  })
+}
+
 pub const campus_log = """
   30 department level
   20 department residency=r1
