@@ -1,7 +1,8 @@
 import server/scenarios { CommandResult, read_file_bytes, remove_file, run_command, write_file }
 import ./helpers {
-  as_csv, campus_rows, expect_damage, flip_a_bit, header, plan_with_wrong_estimates, run,
-  summary_pages_on_disk, with_campus, with_plan, with_store, with_three_columns,
+  as_csv, campus_rows, expect_damage, files_in_folder, flip_a_bit, header, names,
+  plan_with_wrong_estimates, run, summary_pages_on_disk, with_campus, with_plan, with_store,
+  with_three_columns,
 }
 
 test "a move can stop after any step, and resume" with scenarios {
@@ -245,5 +246,44 @@ test "repair doesn't pass a store that has lost a list of values" with scenarios
     remove_file("db/values-2")
     expect run_command("db repair")
       == CommandResult { exit_code: 3, stderr: "summaries: \"db/values-2\" is damaged\n" }
+  })
+}
+
+// Something that befalls one of the files beside the catalog. With no mishap, the file is lost.
+data Blow { file: Size, mishap: Mishap? }
+
+type FewSteps = Int where 0 <= it <= 4
+
+test "whatever befalls any files, repair names all that it can't mend, or else every count works" (
+  blows: [Blow?; 3],
+  steps: FewSteps,
+) with scenarios {
+  set_time_limit(120s)
+  with_plan(() => {
+    run("load -", "{header}t1,new,l1,r1\n")
+    run("plan")
+    if steps > 0 { run("apply --steps {steps} --step-pages 1") }
+    questions = names + ["term department level", names.join(" ")]
+    answers = questions.map(words => run("count {words} --no-record"))
+
+    files = files_in_folder().entry_list().filter(file => file.key != "catalog")
+    var beyond_repair = Set<Text>()
+    for blow in blows.filter_map(blow => blow) {
+      file = files[blow.file % files.size]
+      write_file("db/{file.key}", blow.mishap?.strike(file.value) else [])
+      if blow.mishap is none { remove_file("db/{file.key}") }
+      if not file.key.starts_with("summary-") { beyond_repair.add(file.key) }
+    }
+
+    before = files_in_folder()
+    outcome = run_command("db repair")
+    if beyond_repair.is_empty() {
+      expect outcome.exit_code == 0
+      expect questions.map(words => run("count {words}")) == answers
+    } else {
+      expect outcome.exit_code == 3 and outcome.stdout == "" and files_in_folder() == before
+      expect outcome.stderr.lines().map(line => copy line).sorted()
+        == beyond_repair.map(name => "summaries: \"db/{name}\" is damaged").sorted()
+    }
   })
 }

@@ -95,6 +95,15 @@ pub const campus_log = """
   10 term department level=l0
   """
 
+// The files in the store's folder, by their names there.
+pub fn files_in_folder() -> Map<Text, List<u8>> {
+  main_host().edit_disk((edit disk) => {
+    Map.of_pairs(disk.files.filter_map((path, contents) => {
+      (copy try path.strip_prefix("db/"), copy contents)
+    }))
+  })
+}
+
 // Measures the files themselves, whatever the catalog says.
 pub fn summary_pages_on_disk() -> Int {
   main_host().edit_disk((edit disk) => {
