@@ -33,6 +33,7 @@
 5. A summary is built from the smallest suitable one that's already finished, and a half-built one
    is never read for a count or a build.
 6. A crash loses no loaded row and no finished step, and the move carries on from where it stopped.
+7. If `repair` exits with 0, no count then fails for a damaged or missing file.
 
 ## Other rules
 - A question costs all the pages of what it reads, whatever its filters' values, so the history
@@ -52,6 +53,7 @@
   store's disk, and needs room for that until it ends.
 - A count that can't be recorded, as on a full disk, fails. `--no-record` needs no write access.
 - A damaged summary fails the count, and isn't passed over in silence. `repair` drops it.
+- To `repair`, a file of rows is also damaged if it has grown, or has a code that no value has.
 - The names `rows-N`, `values-N` and `summary-N` are the store's. If a file with such a name fails
   the store's checksum and isn't in its catalog, every change is refused until it's moved away. The
   exception is the very file that `apply` is about to begin, which is taken for a torn write.

@@ -1,4 +1,6 @@
-import server/scenarios { CommandResult, read_file_bytes, remove_file, run_command, write_file }
+import server/scenarios {
+  CommandResult, main_host, read_file_bytes, remove_file, run_command, write_file,
+}
 import ./helpers {
   as_csv, campus_rows, expect_damage, files_in_folder, flip_a_bit, header, names,
   plan_with_wrong_estimates, run, summary_pages_on_disk, with_campus, with_plan, with_store,
@@ -285,5 +287,27 @@ test "whatever befalls any files, repair names all that it can't mend, or else e
       expect outcome.stderr.lines().map(line => copy line).sorted()
         == beyond_repair.map(name => "summaries: \"db/{name}\" is damaged").sorted()
     }
+  })
+}
+
+test "repair stops at a file that it can't open, and drops nothing" with scenarios {
+  with_plan(() => {
+    run("apply")
+    flip_a_bit("summary-6")
+    closed = "db/{each("rows-1", "values-3", "summary-8")}"
+    main_host().edit_disk((edit disk) => disk.denied.push(closed))
+    outcome = run_command("db repair")
+    expect outcome.exit_code == 3 and outcome.stdout == "" and outcome.stderr.contains(closed)
+    expect summary_pages_on_disk() == 4
+  })
+}
+
+test "repair doesn't pass rows whose codes a count couldn't look up" with scenarios {
+  with_three_columns(() => {
+    _ = run_command("other create term level residency")
+    rows = "f,u,i\ns,u,i\nw,u,i\nf,g,o\n".repeat(350)
+    _ = run_command("other load -", input: "term,level,residency\n{rows}")
+    write_file("db/rows-1", read_file_bytes("other/rows-1") else panic("it was loaded"))
+    expect_damage("repair", "rows-1")
   })
 }

@@ -146,6 +146,10 @@ pub fn apply<E>(
 }
 
 pub fn repair(folder: Path) -> Text {
+  // Nothing is removed from a store whose table can't be trusted, not even a leftover.
+  claim before store.open_to_edit(_) { Store.check_table returned _ }
+
+  store.open_to_read(folder).check_table()
   var opened = store.open_to_edit(folder)
   dropped = building.drop_damaged(edit opened)
   if dropped.is_empty() { return "Every summary matches the base table.\n" }

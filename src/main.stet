@@ -6,7 +6,7 @@ import ./building
 import ./catalog { Catalog }
 import ./commands { CountOptions }
 import ./history
-import ./problems { Damaged, Refused }
+import ./problems { Damaged, Refused, Unsound }
 import ./report
 import ./sizing
 import ./store { Store }
@@ -40,7 +40,7 @@ type Command =
   | plan(SizingOptions)  // pick the summaries to keep, and plan the move to them
   | apply(ApplyOptions)  // build and drop summaries as planned, from where the move last stopped
   | report  // show the summaries, and the questions that each serves
-  | repair  // check each summary against the base table, and drop any that is damaged
+  | repair  // check the rows and the values, and then drop any summary that is damaged
 
 type HistoryCommand =
   | show                       // list the questions, the commonest first
@@ -90,7 +90,11 @@ pub fn main() -> u8 {
   dispatch(options.folder.path(), options.command) catch e {
     return match e {
       Refused(refused) => report_error(1, refused.message)
-      Damaged(damaged) => report_error(3, "\"{damaged.file}\" is damaged")
+      Damaged(damaged) => report_error(3, damaged.message())
+      Unsound(unsound) => {
+        for message in unsound.messages { _ = report_error(3, message) }
+        3
+      }
       io.Error(failure) => report_error(3, "{failure}")
     }
   }

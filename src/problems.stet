@@ -5,3 +5,8 @@ pub data Refused { message: Text }
 
 // One of the store's files doesn't hold what was written to it.
 pub data Damaged { file: Text }
+
+pub fn Damaged.message(self) -> Text { "\"{@file}\" is damaged" }
+
+// Some of the table's own files are damaged or can't be read. There's a message for each.
+pub data Unsound { messages: List<Text> }

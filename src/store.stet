@@ -9,7 +9,7 @@ import ./catalog { Catalog, sealed, unsealed }
 import ./columns
 import ./files { FileId, PageFile }
 import ./pages { Code, Layout, PageAddress, Pages, is_intact, page_size }
-import ./problems { Damaged, Refused }
+import ./problems { Damaged, Refused, Unsound }
 import ./shelf { Summary }
 
 const catalog_name = "catalog"
@@ -256,4 +256,36 @@ pub fn Store.scan<E>(self, source: [PageFile], needed: [Int], visit: fn([Code], 
       }
     }
   }
+}
+
+fn Store.check_rows(self, file: PageFile) {
+  value_counts = file.columns.map(column => @catalog.columns[column].value_count)
+  @scan([file], file.columns, (codes, _) => {
+    if not codes.size.all_below(at => codes[at] < value_counts[at]) { fail @damaged(file.id) }
+  })
+
+  if @is_longer_than(file.id, file.pages()) { fail @damaged(file.id) }
+}
+
+// Returns what `check` finds wrong with a file, if anything.
+fn Store.flaw(self, id: FileId, check: fn() fails Damaged | io.Error) -> Text? {
+  check() catch e {
+    return match e {
+      Damaged(_) | io.Error { reason: :missing, .. } => @damaged(id).message()
+      io.Error(failure) => "{failure}"
+    }
+  }
+
+  none
+}
+
+// Reads every file of rows and every list of values, and fails unless all of them are sound.
+pub fn Store.check_table(self) {
+  var messages = @catalog.base.filter_map(file => @flaw(file.id, () => @check_rows(file)))
+  for at, column in @catalog.columns {
+    id = column.values else continue
+    if @flaw(id, () => { _ = @read_values(at) }) is some(message) { messages.push(message) }
+  }
+
+  if not messages.is_empty() { fail Unsound { messages } }
 }
