@@ -250,3 +250,21 @@ test "a power cut in any stage loses no earlier one, and the move carries on fro
 
   expect store_files() == goal
 }
+
+test "a damaged summary that was dropped but not yet removed goes with the next change" {
+  prepare()
+  Fs.files["db/summary-7"][100] ^= 1
+
+  // This leaves what a kill just before the removal would.
+  FileControl.remove_in.answer_next(:failed(:other))
+  if each(true, false) {
+    expect repair("db") fails io.Error { .. }
+  } else {
+    expect allow("db", "0") fails io.Error { .. }
+  }
+
+  expect Fs.files.has("db/summary-7")
+
+  _ = count("db", ["level"], CountOptions { base: false, explain: false, no_record: false })
+  expect not Fs.files.has("db/summary-7")
+}
