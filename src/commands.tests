@@ -268,3 +268,62 @@ test "a damaged summary that was dropped but not yet removed goes with the next 
   _ = count("db", ["level"], CountOptions { base: false, explain: false, no_record: false })
   expect not Fs.files.has("db/summary-7")
 }
+
+// The commands that drop summaries. `changes` is more than each makes to the disk.
+table Dropper | changes: Int {
+  repair      | 30
+  allow       | 40
+  load        | 60
+  apply       | 70
+}
+
+fn Dropper.run(self) {
+  _ = match self {
+    :repair => repair("db")
+    :allow => allow("db", "0")
+    :load => load("db", "more.csv")
+    :apply => apply("db", none, 1, _ => {})
+  }
+}
+
+// Fills the store with summaries, and plans to drop them all.
+fn prepare_to_drop() {
+  Fs.files = Move.roomy.files_after(0)
+  io.save("more.csv", as_csv([["t1", "new", "l1", "r1"]]))
+  clear_history("db")
+  _ = plan("db", sizing.usual_max_unions)
+}
+
+// Kills the work just after this many changes to the disk, or cuts the power there.
+fn interrupt<E>(after: Int, limit: Int, work: fn() fails E) {
+  ending = each(0..4)
+  if ending == 3 { Disk.snapshot_at = after } else { Disk.power_loss_after = after }
+  work() catch _ { expect ending != 3 and after < limit }
+  if ending == 3 {
+    Fs.files = Disk.at_snapshot().files
+  } else {
+    Disk.power_loss_after = -1
+    Disk.restart(ending)
+  }
+}
+
+fn expect_next_change_to_tidy_up() {
+  clear_history("db")
+  needed = store.read("db").files().map(file => "db/{file.name()}") + ["db/catalog"]
+  expect Fs.files.keys().filter(path => path.starts_with("db/")).sorted() == needed.sorted()
+}
+
+test "wherever a drop is cut short, and whatever its file holds, the next change tidies up" {
+  set_time_limit(120s)
+  prepare_to_drop()
+  match each("sound", "flipped", "emptied", "replaced") {
+    "flipped" => Fs.files["db/summary-7"][100] ^= 1
+    "emptied" => Fs.files["db/summary-7"] = []
+    "replaced" => Fs.files["db/summary-7"] = copy "garbage".bytes
+    else => {}
+  }
+
+  dropper = each(Dropper.all)
+  interrupt(each(0..=dropper.changes), dropper.changes, () => dropper.run())
+  expect_next_change_to_tidy_up()
+}
