@@ -34,6 +34,7 @@
    is never read for a count or a build.
 6. A crash loses no loaded row and no finished step, and the move carries on from where it stopped.
 7. If `repair` exits with 0, no count then fails for a damaged or missing file.
+8. After a kill or a power cut, none of the store's own files has to be moved by hand.
 
 ## Other rules
 - A question costs all the pages of what it reads, whatever its filters' values, so the history

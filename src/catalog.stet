@@ -2,7 +2,7 @@
 import bytes { Bytes }
 import crc
 import ./columns { Columns, covers }
-import ./files { FileId, FileKind, PageFile }
+import ./files { FileId, FileKind, Fingerprint, PageFile }
 import ./history { History, Shape, Times }
 import ./moves { Forecast, Step, sets_aside }
 import ./pages { Code, Layout, Pages, fits, max_columns }
@@ -23,6 +23,9 @@ pub type Catalog {
   // These outlast the summaries that were measured.
   pub readonly real_sizes: Map<Columns, SummaryPages> = Map(),
   next_file: Size = 1,
+  // The files that the last change gave up, until they've been removed. It's none if the catalog
+  // is from a release that kept no such list.
+  pub dropped: Map<FileId, Fingerprint>? = none,
 }
   // A plan never has to guess the size of a summary that's finished.
   claim every summary in @shelf.finished { @real_sizes.get(summary.file.columns) == summary.pages }
@@ -52,7 +55,7 @@ pub fn Catalog.new(names: [Text]) -> Catalog {
     }
   }
 
-  Catalog { columns: names.map(name => Column { name }) }
+  Catalog { columns: names.map(name => Column { name }), dropped: Map() }
 }
 
 pub fn Catalog.find_column(self, name: Str) -> Int {

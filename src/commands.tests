@@ -1,5 +1,6 @@
 // A whole move, on a disk that fails. It lowers the allowance, drops summaries and builds others.
 import bytes { Bytes }
+import file_details
 import sim
 import system { FakeDisk }
 import ./catalog { Catalog, unsealed }
@@ -91,7 +92,7 @@ test "another command may run between any two steps of a move" {
   expect answers(base: false) == answers(base: true)
 }
 
-const changes_in_a_move = 90
+const changes_in_a_move = 110
 
 test "nor does a power cut at any point of a move" {
   set_time_limit(120s)
@@ -167,10 +168,17 @@ fn Move.files_after(self, stages: Int) -> Files {
   take snapshot.files
 }
 
+// Returns the catalog among these files, as it will be once the files that it dropped are gone.
+fn settled_catalog(files: Files) -> List<u8>? {
+  var catalog = try bytes.try_decode<Catalog>(try unsealed(try files.get("db/catalog")))
+  catalog.dropped = Map()
+  bytes.encode(catalog)
+}
+
 // Takes a stage, unless an earlier try saved the catalog that's among the `goal` files. Then it
 // just opens the store, as the next command would.
 fn Move.reach(self, stage: Int, goal: Files) {
-  if Fs.files.get("db/catalog") == goal.get("db/catalog") {
+  if settled_catalog(Fs.files) == settled_catalog(goal) {
     _ = store.open_to_edit("db")
   } else {
     @take_stage(stage)
@@ -229,7 +237,7 @@ test "nor does one in any stage of the tight move" {
   expect_stage_to_survive_faults(:tight, each(0..Move.tight.stages))
 }
 
-const changes_in_a_stage = 20
+const changes_in_a_stage = 30
 
 test "a power cut in any stage loses no earlier one, and the move carries on from there" {
   set_time_limit(120s)
@@ -326,4 +334,22 @@ test "wherever a drop is cut short, and whatever its file holds, the next change
   dropper = each(Dropper.all)
   interrupt(each(0..=dropper.changes), dropper.changes, () => dropper.run())
   expect_next_change_to_tidy_up()
+}
+
+test "a summary that can't be opened can still be dropped, even if that's cut short" {
+  prepare_to_drop()
+  file_details.chmod("db/summary-7", 0)
+  expect repair("db") fails io.Error { reason: :denied, .. }
+  FileControl.remove_in.answer_next(:failed(:other))
+  expect allow("db", "0") fails io.Error { reason: :other, .. }
+  expect_next_change_to_tidy_up()
+}
+
+test "a user's link in a summary's place isn't removed along with that summary" {
+  prepare_to_drop()
+  io.rename("db/summary-7", "elsewhere")
+  file_details.make_symlink("../elsewhere", "db/summary-7")
+  _ = allow("db", "0")
+  expect clear_history("db") fails Refused { .. }
+  expect io.list_names("db").has("summary-7")
 }

@@ -16,6 +16,10 @@ pub fn FileId.from_name(name: Str) -> FileId? {
   if id.name() == name { id } else { none }
 }
 
+// Tells a file from another that takes its name later, whether or not it's damaged. It covers only
+// the first page, since a power cut may still undo an interrupted step's later ones.
+pub type Fingerprint = first_page(checksum: u32) | unreadable
+
 // A part of the base table, or a summary.
 pub data PageFile { id: FileId, columns: Columns, layout: Layout, records: Size }
 

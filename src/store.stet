@@ -1,13 +1,15 @@
 // The store's folder. No other module touches its files.
 //
-// A change first makes its new files durable, and then saves the catalog that names them. Then it
-// removes the files that it dropped. What an interrupted change leaves is removed before the next.
+// A change first makes its new files durable, and then saves the catalog that names them, and that
+// lists the files that it dropped. Then it removes those, and saves the catalog without that list.
+// What an interrupted change leaves is removed before the next.
 import bytes { Bytes }
+import crc
 import file_changes
 import io
 import ./catalog { Catalog, sealed, unsealed }
 import ./columns
-import ./files { FileId, PageFile }
+import ./files { FileId, Fingerprint, PageFile }
 import ./pages { Code, Layout, PageAddress, Pages, is_intact, page_size }
 import ./problems { Damaged, Refused, Unsound }
 import ./shelf { Summary }
@@ -74,15 +76,26 @@ pub fn open_to_edit(path: Path) -> Store {
   // The last command may have been killed before its changes were durable. We can't build on those
   // while a power cut could still undo them.
   folder.sync()
-  store = Store { folder, lock, catalog }
+  var store = Store { folder, lock, catalog }
   store.remove_leftovers()
   _ = file_changes.remove_temps(path)
+  store.forget_dropped()
   store
+}
+
+// Returns none if the file is gone, or if a user has put a link or a folder in its place.
+fn Store.fingerprint(self, id: FileId) -> Fingerprint? {
+  if @folder.stat(id.name())?.kind != :file { return none }
+  file = @folder.open(id.name()) catch io.Error { reason: :denied, .. } { return :unreadable }
+  var page = List.filled(page_size, u8(0))
+  size = file.read_at(0, edit page)
+  :first_page(crc.crc32c(0, page[..size]))
 }
 
 // Says whether the store wrote this file. A name doesn't show that, since a user may choose any.
 fn Store.wrote(self, id: FileId) -> Bool {
   if @folder.stat(id.name())?.kind != :file { return false }
+  if @catalog.dropped?.get(id) is some(dropped) and @fingerprint(id) == dropped { return true }
   if id.kind == :values { return unsealed(@folder.read(id.name())) is not none }
 
   // A build's first step is the only write that may leave a file with a torn first page.
@@ -119,6 +132,17 @@ fn Store.remove_leftovers(self) {
   @remove_unneeded(leftovers)
 }
 
+fn Store.save(edit self, take catalog: Catalog, take dropped: Map<FileId, Fingerprint>) {
+  catalog.dropped = dropped
+  @folder.save(catalog_name, sealed(bytes.encode(catalog)))
+  @catalog = catalog
+}
+
+// Once the dropped files are gone, whatever takes one of their names is a user's.
+fn Store.forget_dropped(edit self) {
+  if @catalog.dropped is some(files) and not files.is_empty() { @save(@catalog, Map()) }
+}
+
 pub fn Store.commit(edit self, take catalog: Catalog) {
   // The files that this drops are removed only afterwards, so they have to fit as well.
   proved require @catalog.shelf.fits_in(catalog.shelf.allowance)
@@ -131,10 +155,15 @@ pub fn Store.commit(edit self, take catalog: Catalog) {
     io.Folder.save returned _ and not catalog.needs_file(name)
   }
 
-  earlier_files = @catalog.files()
-  @folder.save(catalog_name, sealed(bytes.encode(catalog)))
-  @catalog = catalog
-  @remove_unneeded(earlier_files)
+  kept = Set.of(catalog.files())
+  var dropped = Map<FileId, Fingerprint>()
+  for id in @catalog.files() {
+    if not kept.has(id) and @fingerprint(id) is some(fingerprint) { dropped[id] = fingerprint }
+  }
+
+  @save(catalog, dropped)
+  @remove_unneeded(dropped.keys())
+  @forget_dropped()
 }
 
 // Commits a change to the catalog, unless it fails.
