@@ -1,5 +1,5 @@
 import server/scenarios {
-  check_all_or_nothing, check_concurrent, read_file_bytes, run_command, write_file,
+  check_all_or_nothing, check_concurrent, read_file, read_file_bytes, run_command, write_file,
 }
 import ./helpers {
   expect_damage, expect_refusal, few_rows, flip_a_bit, header, run, with_machine, with_plan,
@@ -98,6 +98,17 @@ test "a store from the first release still reads, and its move resumes" with sce
       == "Built (term, department) from the base table: 2 pages.\nThe move is over.\n"
     expect run("count term=t3 department=d7") == "count\n4\n"
     expect run("repair") == "Every summary matches the base table.\n"
+  })
+}
+
+test "a user's file outlasts a count, even with the name of the next summary" with scenarios {
+  with_plan(() => {
+    write_file("db/summary-6", "my notes")
+    expect_refusal(
+      "count level",
+      "\"db/summary-6\" is only named like the store's files; move it away",
+    )
+    expect read_file("db/summary-6") == "my notes"
   })
 }
 
