@@ -4,6 +4,7 @@ import file_details
 import sim
 import system { FakeDisk }
 import ./catalog { Catalog, unsealed }
+import ./files { FileKind }
 import ./helpers { as_csv, campus_log, campus_rows, save_wrong_plan }
 
 with Fs, Disk, FileInfo, FileControl = FakeDisk.new()
@@ -352,4 +353,40 @@ test "a user's link in a summary's place isn't removed along with that summary" 
   _ = allow("db", "0")
   expect clear_history("db") fails Refused { .. }
   expect io.list_names("db").has("summary-7")
+}
+
+// Puts each of these under each free name that's like the store's, one at a time.
+fn expect_strays_to_be_refused(strays: [List<u8>]) {
+  for kind in FileKind.all {
+    for number in 0..16 {
+      path = "db/{kind.name}-{number}"
+      if Fs.files.has(path) { continue }
+      for contents in strays {
+        Fs.files[path] = contents
+        expect clear_history("db") fails Refused { .. }
+        expect Fs.files.get(path) == contents
+        _ = Fs.files.swap_remove(path)
+      }
+    }
+  }
+}
+
+const user_files: List<List<u8>> = [copy "my notes".bytes, [], List.filled(page_size, u8(0))]
+
+test "wherever a move is cut short, a user's file is refused and the store's own are not" {
+  set_time_limit(120s)
+  move = each(Move.all)
+  stage = each(0..move.stages)
+  Fs.files = move.files_after(stage)
+  interrupt(each(0..=changes_in_a_stage), changes_in_a_stage, () => { move.take_stage(stage) })
+  expect_strays_to_be_refused(user_files)
+  expect_next_change_to_tidy_up()
+}
+
+test "so it is wherever a load is cut short" {
+  set_time_limit(120s)
+  prepare_to_drop()
+  interrupt(each(0..=Dropper.load.changes), Dropper.load.changes, () => Dropper.load.run())
+  expect_strays_to_be_refused(user_files)
+  expect_next_change_to_tidy_up()
 }
