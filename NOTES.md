@@ -35,6 +35,7 @@
 6. A crash loses no loaded row and no finished step, and the move carries on from where it stopped.
 7. If `repair` exits with 0, no count then fails for a damaged or missing file.
 8. After a kill or a power cut, none of the store's own files has to be moved by hand.
+9. No command removes or changes a file that a user added to the folder.
 
 ## Other rules
 - A question costs all the pages of what it reads, whatever its filters' values, so the history
@@ -56,8 +57,7 @@
 - A damaged summary fails the count, and isn't passed over in silence. `repair` drops it.
 - To `repair`, a file of rows is also damaged if it has grown, or has a code that no value has.
 - The names `rows-N`, `values-N` and `summary-N` are the store's. If a file with such a name fails
-  the store's checksum and isn't in its catalog, every change is refused until it's moved away. The
-  exception is the very file that `apply` is about to begin, which is taken for a torn write.
+  the store's checksum and isn't in its catalog, every change is refused until it's moved away.
 - Loading a file twice adds its rows twice. After a load that was interrupted or exited with 3,
   `report` shows whether they were added.
 - Values are compared and sorted as bytes, and may be empty. A CSV file's blank lines are skipped.

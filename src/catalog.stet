@@ -262,9 +262,11 @@ pub fn Catalog.new_file(edit self, kind: FileKind) -> FileId {
   FileId { kind, number: @next_file - 1 }
 }
 
-// Says whether a step that was never committed could have begun a summary in this file.
-pub fn Catalog.may_have_begun(self, id: FileId) -> Bool {
-  id == FileId { kind: :summary, number: @next_file }
+// Earlier releases made a summary's file before they wrote to it. Says whether one of those could
+// have been killed just then, with this file.
+pub fn Catalog.may_have_left_empty(self, id: FileId) -> Bool {
+  @dropped is none
+    and id == FileId { kind: :summary, number: @next_file }
     and @shelf.half_built is none
     and @next_step() is :build(_)
 }

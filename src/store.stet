@@ -74,11 +74,11 @@ pub fn open_to_edit(path: Path) -> Store {
   catalog = read_catalog(folder)
 
   // The last command may have been killed before its changes were durable. We can't build on those
-  // while a power cut could still undo them.
+  // while a power cut could still undo them, or bring back a summary's unfinished save.
+  _ = file_changes.remove_temps(path)
   folder.sync()
   var store = Store { folder, lock, catalog }
   store.remove_leftovers()
-  _ = file_changes.remove_temps(path)
   store.forget_dropped()
   store
 }
@@ -94,12 +94,11 @@ fn Store.fingerprint(self, id: FileId) -> Fingerprint? {
 
 // Says whether the store wrote this file. A name doesn't show that, since a user may choose any.
 fn Store.wrote(self, id: FileId) -> Bool {
-  if @folder.stat(id.name())?.kind != :file { return false }
+  found = @folder.stat(id.name()) else return false
+  if found.kind != :file { return false }
   if @catalog.dropped?.get(id) is some(dropped) and @fingerprint(id) == dropped { return true }
   if id.kind == :values { return unsealed(@folder.read(id.name())) is not none }
-
-  // A build's first step is the only write that may leave a file with a torn first page.
-  if @catalog.may_have_begun(id) { return true }
+  if found.size == 0 { return @catalog.may_have_left_empty(id) }
   page = @folder.open(id.name()).read_exact(0, page_size) else return false
   is_intact(page, PageAddress { file: id.number, number: 0 })
 }
@@ -214,8 +213,13 @@ pub fn Store.commit_summary_pages(edit self, take catalog: Catalog, summary: Sum
     (old self).catalog.shelf.has_room_for(size.ceil_div(page_size))
   }
 
+  claim before io.Folder.save_new(_, _, written, _, _) {
+    (old self).catalog.shelf.has_room_for(written.size.ceil_div(page_size))
+  }
+
   claim never uses files except [
     files.read,
+    io.Folder.save_new,
     io.Folder.open_to_write,
     io.File.resize,
     io.File.write_at,
@@ -227,19 +231,30 @@ pub fn Store.commit_summary_pages(edit self, take catalog: Catalog, summary: Sum
     written == pages and at + pages.size == summary.pages * page_size
   }
 
+  claim before io.Folder.save_new(_, _, written, _, _) {
+    written == pages and pages.size == summary.pages * page_size
+  }
+
   // The pages are synced before the catalog names them.
+  claim before io.Folder.save_new(_, _, _, _, durable) { durable }
   claim before io.File.write_at(_, _, _) { not io.File.sync called }
-  claim before Store.commit(_, _) { io.File.sync returned _ }
+  claim before Store.commit(_, _) { io.Folder.save_new returned _ or io.File.sync returned _ }
 
   start = summary.pages * page_size - pages.size
-  file = @folder.open_to_write(summary.file.id.name(), create: start == 0)
-  if file.size() < start { fail @damaged(summary.file.id) }
+  if start == 0 {
+    // The file gets its name only once it's whole, so a leftover can be known by its checksum.
+    @folder.save_new(summary.file.id.name(), pages)
+  } else {
+    file = @folder.open_to_write(summary.file.id.name(), create: false)
+    if file.size() < start { fail @damaged(summary.file.id) }
 
-  // An interrupted step may have left some pages. If its sync failed, writing over them wouldn't
-  // make them durable, so they're cut off first.
-  file.resize(start)
-  file.write_at(start, pages)
-  file.sync()
+    // An interrupted step may have left some pages. If its sync failed, writing over them wouldn't
+    // make them durable, so they're cut off first.
+    file.resize(start)
+    file.write_at(start, pages)
+    file.sync()
+  }
+
   @commit(catalog)
 }
 

@@ -1,5 +1,6 @@
 import server/scenarios {
-  check_all_or_nothing, check_concurrent, read_file, read_file_bytes, run_command, write_file,
+  check_all_or_nothing, check_concurrent, main_host, read_file, read_file_bytes, run_command,
+  write_file,
 }
 import ./helpers {
   expect_damage, expect_refusal, few_rows, flip_a_bit, header, run, with_machine, with_plan,
@@ -98,6 +99,19 @@ test "a store from the first release still reads, and its move resumes" with sce
       == "Built (term, department) from the base table: 2 pages.\nThe move is over.\n"
     expect run("count term=t3 department=d7") == "count\n4\n"
     expect run("repair") == "Every summary matches the base table.\n"
+  })
+}
+
+test "a build that an earlier release had only just begun carries on" with scenarios {
+  with_plan(() => {
+    var saved = main_host().run_function(() => read("db"))
+    saved.dropped = none
+    write_file("db/catalog", sealed(bytes.encode(saved)))
+
+    write_file("db/summary-6", "my notes")
+    expect run_command("db apply").exit_code == 1 and read_file("db/summary-6") == "my notes"
+    write_file("db/summary-6", "")
+    expect run("apply").ends_with("The move is over.\n")
   })
 }
 
