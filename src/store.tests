@@ -6,6 +6,7 @@ import ./helpers {
   expect_damage, expect_refusal, few_rows, flip_a_bit, header, run, with_machine, with_plan,
   with_store,
 }
+import ./loading
 
 test "a store remembers its columns" with scenarios {
   with_store(() => {
@@ -158,4 +159,28 @@ test "no command removes or changes what a user put in the folder" (
   } else {
     in_the_middle_of_a_move(() => stray.expect_to_outlast(command))
   }
+}
+
+test "a user's copy of a list of values outlasts a count" with scenarios {
+  with_plan(() => {
+    write_file("db/values-20", read_file_bytes("db/values-2") else panic("it was loaded"))
+    expect_refusal(
+      "count level",
+      "\"db/values-20\" is only named like the store's files; move it away",
+    )
+    expect read_file_bytes("db/values-20") == read_file_bytes("db/values-2")
+  })
+}
+
+test "a load doesn't write over a file that a user adds while it runs" with scenarios {
+  with_store(() => {
+    write_file("rows.csv", few_rows)
+    path: Path = "db/{each("rows-1", "values-3")}"
+    main_host().run_function(() => {
+      var opened = open_to_edit("db")
+      io.save(path, "my notes")
+      expect loading.load(edit opened, io.reader("rows.csv")) fails Refused { .. }
+      expect io.read_text(path) == "my notes"
+    })
+  })
 }
