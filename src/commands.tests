@@ -390,3 +390,12 @@ test "so it is wherever a load is cut short" {
   expect_strays_to_be_refused(user_files)
   expect_next_change_to_tidy_up()
 }
+
+test "a copy of any file that the store has or once had is refused under every free name" {
+  set_time_limit(120s)
+  prepare_to_drop()
+  earlier = store_files().values()
+  each(Dropper.all).run()
+  expect_strays_to_be_refused(earlier + store_files().values())
+  expect_next_change_to_tidy_up()
+}

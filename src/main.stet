@@ -24,6 +24,9 @@ claim never uses files except [
   Store.commit_summary_pages,
 ]
 
+// A save replaces whatever has its name, so it's only for the catalog.
+claim before io.Folder.save(_, name, _, _, _) { name == "catalog" }
+
 // Counts a table's rows, and keeps the summaries that save the most reading.
 data Options {
   folder: cli.File,  // the folder that holds the store
