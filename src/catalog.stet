@@ -262,6 +262,21 @@ pub fn Catalog.new_file(edit self, kind: FileKind) -> FileId {
   FileId { kind, number: @next_file - 1 }
 }
 
+// Says whether an interrupted change could have left this file, as one of these `leftovers`.
+pub fn Catalog.may_have_left(self, id: FileId, leftovers: Set<FileId>) -> Bool {
+  // Rows are never dropped, and an earlier release may have dropped any other file.
+  if id.number < @next_file { return id.kind != :rows and (@dropped?.has(id) else true) }
+
+  // A build makes one file. A load numbers its files in turn, and its rows come first.
+  if id.number == @next_file { return id.kind != :values }
+  follows_rows = leftovers.has(FileId { kind: :rows, number: id.number - 1 })
+  match id.kind {
+    :rows => follows_rows
+    :values => follows_rows or leftovers.has(FileId { kind: :values, number: id.number - 1 })
+    :summary => false
+  }
+}
+
 // Earlier releases made a summary's file before they wrote to it. Says whether one of those could
 // have been killed just then, with this file.
 pub fn Catalog.may_have_left_empty(self, id: FileId) -> Bool {

@@ -399,3 +399,19 @@ test "a copy of any file that the store has or once had is refused under every f
   expect_strays_to_be_refused(earlier + store_files().values())
   expect_next_change_to_tidy_up()
 }
+
+test "the clean-up after a killed load can be cut short too" {
+  prepare_to_drop()
+  before = store_files()
+  io.save("more.csv", as_csv([["new", "new", "new", "new"], ["t1", "d1", "l1", "r1"]]))
+  {
+    var opened = store.open_to_edit("db")
+    _ = loading.load(edit opened, io.reader("more.csv"), cells_per_file: 4)
+  }
+
+  // This leaves two files of rows and four lists of values that the catalog doesn't have.
+  for path, contents in before { Fs.files[path] = contents }
+  expect store_files().size == before.size + 6
+  interrupt(each(0..=changes_in_a_stage), changes_in_a_stage, () => clear_history("db"))
+  expect_next_change_to_tidy_up()
+}

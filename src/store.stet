@@ -92,7 +92,7 @@ fn Store.fingerprint(self, id: FileId) -> Fingerprint? {
   :first_page(crc.crc32c(0, page[..size]))
 }
 
-// Says whether the store wrote this file. A name doesn't show that, since a user may choose any.
+// Says whether a file holds what the store wrote, which its name doesn't show.
 fn Store.wrote(self, id: FileId) -> Bool {
   found = @folder.stat(id.name()) else return false
   if found.kind != :file { return false }
@@ -116,19 +116,22 @@ fn Store.remove_unneeded(self, files: [FileId]) {
   }
 }
 
-// Any other file with such a name is refused, since a later change might write over it.
+fn Store.in_the_way(self, id: FileId) -> Refused {
+  name = @folder.name_of(id.name())
+  Refused { message: "\"{name}\" is only named like the store's files; move it away" }
+}
+
+// Any other file with such a name is refused, since a later change might need that name.
 fn Store.remove_leftovers(self) {
   in_use = Set.of(@catalog.files())
-  leftovers =
-    @folder.list_names().filter_map(name => FileId.from_name(name)).filter(id => not in_use.has(id))
+  named = @folder.list_names().filter_map(name => FileId.from_name(name))
+  leftovers = Set.of(named.filter(id => not in_use.has(id)))
   for id in leftovers {
-    if not @wrote(id) {
-      name = @folder.name_of(id.name())
-      fail Refused { message: "\"{name}\" is only named like the store's files; move it away" }
-    }
+    if not (@catalog.may_have_left(id, leftovers) and @wrote(id)) { fail @in_the_way(id) }
   }
 
-  @remove_unneeded(leftovers)
+  // The latest goes first, so that if this is cut short, the rest are still numbered in turn.
+  @remove_unneeded(leftovers.keys().sorted_by(id => -id.number))
 }
 
 fn Store.save(edit self, take catalog: Catalog, take dropped: Map<FileId, Fingerprint>) {
@@ -184,16 +187,23 @@ pub fn Store.read_values(self, column: Int) -> List<Text> {
   take list.values
 }
 
+// The file gets its name only once it's whole, so a leftover can be known by its checksum.
+fn Store.write_new(self, id: FileId, contents: [u8]) {
+  @folder.save_new(id.name(), contents) catch io.Error { reason: :exists, .. } {
+    fail @in_the_way(id)
+  }
+}
+
 pub fn Store.write_values(self, id: FileId, take values: List<Text>) {
   require id.kind == :values
 
-  @folder.save(id.name(), sealed(bytes.encode(ValueList { values })))
+  @write_new(id, sealed(bytes.encode(ValueList { values })))
 }
 
 pub fn Store.write_rows(self, id: FileId, pages: [u8]) {
   require id.kind == :rows
 
-  @folder.save(id.name(), pages)
+  @write_new(id, pages)
 }
 
 // Writes the last pages of a summary's file, and commits the catalog that has that summary. The
@@ -242,8 +252,7 @@ pub fn Store.commit_summary_pages(edit self, take catalog: Catalog, summary: Sum
 
   start = summary.pages * page_size - pages.size
   if start == 0 {
-    // The file gets its name only once it's whole, so a leftover can be known by its checksum.
-    @folder.save_new(summary.file.id.name(), pages)
+    @write_new(summary.file.id, pages)
   } else {
     file = @folder.open_to_write(summary.file.id.name(), create: false)
     if file.size() < start { fail @damaged(summary.file.id) }

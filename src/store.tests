@@ -3,8 +3,8 @@ import server/scenarios {
   write_file,
 }
 import ./helpers {
-  expect_damage, expect_refusal, few_rows, flip_a_bit, header, run, with_machine, with_plan,
-  with_store,
+  expect_damage, expect_refusal, few_rows, files_in_folder, flip_a_bit, header, run, with_machine,
+  with_plan, with_store,
 }
 import ./loading
 
@@ -103,12 +103,27 @@ test "a store from the first release still reads, and its move resumes" with sce
   })
 }
 
+fn save_as_an_earlier_release() {
+  var saved = main_host().run_function(() => read("db"))
+  saved.dropped = none
+  write_file("db/catalog", sealed(bytes.encode(saved)))
+}
+
+test "what an earlier release dropped but didn't remove goes with the next change" with scenarios {
+  with_plan(() => {
+    run("apply")
+    before = files_in_folder()
+    run("load -", "{header}t1,new,l1,r1\n")
+    for name in ["values-3", "summary-7"] { write_file("db/{name}", before[name]) }
+    save_as_an_earlier_release()
+    run("count")
+    expect not files_in_folder().has("values-3") and not files_in_folder().has("summary-7")
+  })
+}
+
 test "a build that an earlier release had only just begun carries on" with scenarios {
   with_plan(() => {
-    var saved = main_host().run_function(() => read("db"))
-    saved.dropped = none
-    write_file("db/catalog", sealed(bytes.encode(saved)))
-
+    save_as_an_earlier_release()
     write_file("db/summary-6", "my notes")
     expect run_command("db apply").exit_code == 1 and read_file("db/summary-6") == "my notes"
     write_file("db/summary-6", "")
