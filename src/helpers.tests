@@ -88,6 +88,9 @@ pub fn with_three_columns(scene: fn()) {
   })
 }
 
+pub const limit_warning = "\nSome mixes of questions weren't sized, so a better summary may have "
+  + "been missed. Raise --max-unions to size more.\n"
+
 pub const campus_log = """
   30 department level
   20 department residency=r1

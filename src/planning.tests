@@ -1,7 +1,7 @@
 import server/scenarios
 import ./helpers {
-  as_csv, campus_log, campus_rows, expect_refusal, names, run, summary_pages_on_disk, with_campus,
-  with_plan, with_store,
+  as_csv, campus_log, campus_rows, expect_refusal, limit_warning, names, run, summary_pages_on_disk,
+  with_campus, with_plan, with_store, with_three_columns,
 }
 
 test "the allowance is rounded down to whole pages" with scenarios {
@@ -87,6 +87,30 @@ test "a plan after a load doesn't rest on the old table's sizes" with scenarios 
     run("apply")
     run("load -", as_csv(wide_rows))
     expect printed_picks(run("plan")) == ["(department, level) 2 14"]
+  })
+}
+
+test "a plan says so if the limit on unions kept one from being sized" with scenarios {
+  with_three_columns(() => {
+    expect run("plan --max-unions 0") == """
+      Pick  Summary  Pages  Page reads saved  Per page
+         1  (term)       1                 5       5.0
+
+      Steps to come:
+        1. build (term) from the base table
+
+      Some mixes of questions weren't sized, so a better summary may have been missed. Raise --max-unions to size more.
+
+      """
+    expect run("plan --max-unions 3").ends_with(limit_warning)
+    expect run("plan --max-unions 4") == """
+      Pick  Summary                   Pages  Page reads saved  Per page
+         1  (term, level, residency)      1                 9       9.0
+
+      Steps to come:
+        1. build (term, level, residency) from the base table
+
+      """
   })
 }
 
