@@ -202,13 +202,56 @@ test "a plan matches a model that's given the history and the rows, and is what 
     run("history add -", history.map(question => question.line()).join(""))
     run("allow {allowance * 4}K")
     picks = model_picks(history, allowance)
-    expect printed_picks(run("plan")) == picks.map(((set, saved)) => {
-      "({members(set).map(column => names[column]).join(", ")}) {wide_summary_pages[set]} {saved}"
-    })
+    expect printed_picks(run("plan"))
+      == picks.map(((set, saved)) => { "{model_label(set)} {wide_summary_pages[set]} {saved}" })
 
     run("apply")
     kept = picks.map(pick => pick.0)
     expect summary_pages_on_disk() == kept.sum(set => wide_summary_pages[set])
     expect run("report").contains("Page reads: {model_reading(history, kept).with_commas()} to")
+  })
+}
+
+fn model_label(set: Int) -> Text { "({members(set).map(column => names[column]).join(", ")})" }
+
+// Returns the sets that several of the questions need between them, and that none needs by itself.
+// It leaves out those that have a question whose own summary is over `most_pages`.
+fn model_mixes(history: [PastQuestion], most_pages: Int) -> List<Int> {
+  List.filled_by(16, set => set).filter(set => {
+    parts = history.map(question => Int(question.needs)).filter(needs => (set & needs) == needs)
+    parts.size > 1
+      and not parts.has(set)
+      and members(set).all(column => parts.any(part => members(part).has(column)))
+      and parts.all(part => wide_summary_pages[part] <= most_pages)
+  })
+}
+
+test "with any limit on unions, nothing is missed in silence, and no warning is idle" (
+  history: [PastQuestion; 5],
+  allowance: Allowance,
+) with scenarios {
+  set_time_limit(120s)
+  with_store(() => {
+    run("load -", as_csv(wide_rows))
+    run("history add -", history.map(question => question.line()).join(""))
+    run("allow {allowance * 4}K")
+    (all_sizes, best_plan) = (run("sizes"), run("plan"))
+    enough = model_mixes(history, Int.max_value()).size
+    for limit in 0..=enough {
+      sizes = run("sizes --max-unions {limit}")
+      if sizes.ends_with(limit_warning) {
+        mixes = model_mixes(history, wide_table_pages - 1)
+        expect limit < enough and mixes.any(set => not sizes.contains(model_label(set)))
+      } else {
+        expect sizes == all_sizes
+      }
+
+      plan = run("plan --max-unions {limit}")
+      if plan.ends_with(limit_warning) {
+        expect limit < enough and not model_mixes(history, allowance).is_empty()
+      } else {
+        expect plan == best_plan
+      }
+    }
   })
 }
