@@ -11,8 +11,6 @@
   questions need between them are sized. Any other set serves the same questions as one of those,
   and is no smaller. Those sets double with each column, so beyond each question's own, only 4,096
   are sized, the likely smallest first. That's all of them up to 12 columns. `--max-unions` raises it.
-  Beyond 12, `plan` may miss the best pick, and doesn't say so. With 16 columns that all follow from
-  one, it saved 980 page reads where 3,136 were possible. Should it warn when it stops short?
 - **What if a summary is smaller than its estimate?** It's passed over unless the estimate fits,
   and an estimate can be some 5% high. Measuring near misses would cost more scans.
 - **Can a file be put in from another store?** A checksum doesn't say which store a file is from, or

@@ -93,7 +93,8 @@ pub fn clear_history(folder: Path) {
 
 pub fn sizes(folder: Path, max_unions: Size) -> Text {
   opened = store.open_to_read(folder)
-  report.sizes(opened.catalog, sizing.candidates(opened, opened.catalog.base_pages(), max_unions))
+  candidates = sizing.candidates(opened, opened.catalog.base_pages(), max_unions)
+  report.sizes(opened.catalog, candidates.outlines) + report.limit_warning(candidates)
 }
 
 pub fn allow(folder: Path, size: Str) -> Text {
@@ -108,8 +109,9 @@ pub fn allow(folder: Path, size: Str) -> Text {
 
 pub fn plan(folder: Path, max_unions: Size) -> Text {
   var opened = store.open_to_edit(folder)
-  picks = planning.make_plan(edit opened, max_unions)
-  report.plan(opened.catalog, picks)
+  candidates = sizing.candidates(opened, opened.catalog.shelf.allowance, max_unions)
+  picks = planning.make_plan(edit opened, candidates.outlines)
+  report.plan(opened.catalog, picks) + report.limit_warning(candidates)
 }
 
 // What `apply` tells of a step, and whether that step ended the move.

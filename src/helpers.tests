@@ -134,7 +134,7 @@ pub fn with_plan(scene: fn()) {
 pub fn save_wrong_plan(pages: SummaryPages) {
   var opened = store.open_to_edit("db")
   candidates = sizing.candidates(opened, opened.catalog.base_pages())
-  wrong = candidates.map(candidate => Outline { ..candidate, pages })
+  wrong = candidates.outlines.map(candidate => Outline { ..candidate, pages })
   workload = opened.catalog.workload()
   opened.change((edit catalog) => { planning.pick_targets(edit catalog, workload, wrong) })
 }

@@ -4,7 +4,6 @@ import ./columns { Columns }
 import ./moves { Holdings }
 import ./pages { Pages }
 import ./picking { Outline, Pick, Workload }
-import ./sizing
 import ./store { Store }
 
 // A move that isn't over yet. It keeps what the targets were picked from, since they're picked
@@ -30,8 +29,7 @@ pub fn pick_targets(
   picks
 }
 
-pub fn make_plan(edit store: Store, max_unions: Size) -> List<Pick> {
-  estimates = sizing.candidates(store, store.catalog.shelf.allowance, max_unions)
+pub fn make_plan(edit store: Store, estimates: [Outline]) -> List<Pick> {
   var catalog = copy store.catalog
   picks = pick_targets(edit catalog, store.catalog.workload(), estimates)
   store.commit(catalog)

@@ -226,6 +226,21 @@ fn model_mixes(history: [PastQuestion], most_pages: Int) -> List<Int> {
   })
 }
 
+test "there's no warning for mixes that have a part that's already too large" with scenarios {
+  with_store(() => {
+    run("load -", as_csv(wide_rows))
+    run("allow 4K")
+    run("history add -", "1 term\n1 department residency\n")
+    expect not run("plan --max-unions 0").ends_with(limit_warning)
+
+    // Six pairs are sized, and (term, level, residency). The rest have a pair that's over.
+    run("history clear")
+    run("history add -", "1 term\n1 department\n1 level\n1 residency\n")
+    expect run("plan --max-unions 6").ends_with(limit_warning)
+    expect not run("plan --max-unions 7").ends_with(limit_warning)
+  })
+}
+
 test "with any limit on unions, nothing is missed in silence, and no warning is idle" (
   history: [PastQuestion; 5],
   allowance: Allowance,

@@ -5,6 +5,7 @@ import ./catalog { Catalog, Source }
 import ./columns { Columns }
 import ./history { Shape, Times }
 import ./picking { Outline, Pick }
+import ./sizing { Candidates }
 
 fn label(catalog: Catalog, columns: Columns) -> Text { "({catalog.names(columns).join(", ")})" }
 
@@ -16,6 +17,12 @@ pub fn sizes(catalog: Catalog, candidates: [Outline]) -> Text {
   }
 
   unicode.format_table(rows, [:left, :right])
+}
+
+pub fn limit_warning(candidates: Candidates) -> Text {
+  if not candidates.is_cut_short { return "" }
+  "\nSome mixes of questions weren't sized, so a better summary may have been missed. "
+    + "Raise --max-unions to size more.\n"
 }
 
 fn source_label(catalog: Catalog, source: Columns?) -> Text {

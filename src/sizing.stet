@@ -88,6 +88,27 @@ fn in_order_of_promise(catalog: Catalog, needs: Set<Columns>, sets: Set<Columns>
   ranked.sorted_by(entry => (entry.0, entry.1)).map(entry => entry.2)
 }
 
+// Says whether some union of the `needs` was never sized, though no part of it is known to be too
+// large. If there's one, then there's one that's only a question wider than a `small` summary.
+fn misses_a_union(needs: Set<Columns>, sized: Set<Columns>, small: Set<Columns>) -> Bool {
+  too_large = sized.difference(small)
+  small_needs = needs.intersection(small)
+  var seen = copy sized
+  for set in small {
+    for need in small_needs {
+      wider = columns.union(set, need)
+      if seen.has(wider) { continue }
+      if not too_large.any(part => columns.covers(wider, part)) { return true }
+      seen.put(wider)
+    }
+  }
+
+  false
+}
+
+// `is_cut_short` says that the limit on unions kept out one that might have been a candidate.
+pub data Candidates { outlines: List<Outline> = [], is_cut_short: Bool = false }
+
 // Returns the summaries of at most `max_pages` that are smaller than the base table, and whose
 // columns are exactly what some past questions need between them. Any other summary serves the same
 // questions as one of these, and is no smaller.
@@ -98,9 +119,9 @@ pub fn candidates(
   store: Store,
   max_pages: Pages,
   max_unions: Size = usual_max_unions,
-) -> List<Outline> {
+) -> Candidates {
   largest = min(max_pages, store.catalog.base_pages() - 1)
-  if largest < 1 { return [] }
+  if largest < 1 { return Candidates {} }
 
   needs = Set.of(store.catalog.workload().demands.map(demand => demand.columns))
   var found = List<Outline>(), sized = Set<Columns>(), waiting = needs.keys()
@@ -123,5 +144,9 @@ pub fn candidates(
     waiting.truncate(needs.size + max_unions - sized.size)
   }
 
-  found.sorted_by(outline => (outline.columns.size, outline.columns[..]))
+  Candidates {
+    outlines: found.sorted_by(outline => (outline.columns.size, outline.columns[..])),
+    is_cut_short: sized.size == needs.size + max_unions
+      and misses_a_union(needs, sized, Set.of(found.map(outline => outline.columns))),
+  }
 }

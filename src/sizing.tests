@@ -1,5 +1,5 @@
 import server/scenarios
-import ./helpers { few_rows, header, run, with_campus, with_machine, with_store }
+import ./helpers { few_rows, header, limit_warning, run, with_campus, with_machine, with_store }
 
 test "each union of past questions is sized, unless it's no smaller than the table" with scenarios {
   with_campus(() => {
@@ -36,7 +36,7 @@ test "if not every union is sized, the smallest are, along with each question's 
     with scenarios {
   with_campus(() => {
     run("history add -", "1 department\n1 term\n1 level\n1 residency\n")
-    expect run("sizes --max-unions 2") == """
+    expect run("sizes --max-unions 2").strip_suffix(limit_warning) == """
       Summary             Pages
       (term)                  1
       (department)            1

@@ -61,3 +61,21 @@ for command in "report" "history show" "count c1 c2" "apply --steps 50" "report"
   "allow 100K"; do
   within 10 $command
 done
+
+# These 16 columns are all alike, so the best pick has them all. It's the last mix to be sized.
+awk 'BEGIN {
+  for (row = 0; row <= 50000; row++) {
+    for (at = 1; at <= 16; at++) printf "%s%s", row ? row % 2 : "c" at, at < 16 ? "," : "\n"
+  }
+}' > rows.csv
+rm -r db
+"$PROGRAM" db create $(head -n 1 rows.csv | tr , ' ')
+"$PROGRAM" db load rows.csv
+head -n 1 rows.csv | tr , '\n' | sed 's/^/1 /' | "$PROGRAM" db history add -
+"$PROGRAM" db allow 4K
+within 60 plan
+grep -q ' 980 ' output || fail "the usual limit's pick has changed"
+tail -n 1 output | grep -q '^Some mixes' || fail "the best pick was missed in silence"
+within 120 plan --max-unions 70000
+grep -q ' 3,136 ' output || fail "the best pick was missed"
+if grep -q '^Some mixes' output; then fail "every mix was sized, yet there's a warning"; fi
