@@ -1,26 +1,8 @@
 # Notes
 
 ## Open questions about the spec
-- **Can the table change?** The spec doesn't say. `load` adds rows, and drops every summary and the
-  plan in the same change, since they no longer match the table.
-- **What if the allowance is lowered below what the summaries take?** Summaries are dropped first,
-  and the lower allowance starts once the rest fit.
-- **What if a summary turns out larger than its estimate?** Its build pauses before it passes the
-  estimate, its real size is measured, and the picks are made again with that size.
-- **Is "each possible summary" every set of columns?** Only the sets that are exactly what some past
-  questions need between them are sized. Any other set serves the same questions as one of those,
-  and is no smaller. Those sets double with each column, so beyond each question's own, only 4,096
-  are sized, the likely smallest first. That's all of them up to 12 columns. `--max-unions` raises it.
-- **What if a summary is smaller than its estimate?** It's passed over unless the estimate fits,
-  and an estimate can be some 5% high. Measuring near misses would cost more scans.
-- **Can a file be put in from another store?** A checksum doesn't say which store a file is from, or
-  which column a list of values is for. So a file that's copied over one of the same shape gives
-  wrong counts with no warning. `repair` finds such a summary, but not such rows or values. Ruling
-  it out would take a new file format.
-- **Is a blank line a row, in a CSV file of one column?** It's skipped, so an empty value there has
-  to be written `""`, or it isn't counted.
-- **Does the allowance cover anything but summaries?** No. It counts the bytes of the `summary-*`
-  files, and not the base table, the lists of values or the catalog.
+- **Should `plan` warn of a mix that's over the limit on unions, and also has a part that's too
+  large?** It doesn't, since sizing that mix couldn't change a pick.
 
 ## Rules that must always hold
 1. Finished and half-built summaries together never take more disk than the allowance, even for a
@@ -36,6 +18,14 @@
 9. No command removes or changes a file that a user added to the folder.
 
 ## Other rules
+- A load drops every summary and the plan, in the same change that adds its rows.
+- A lower allowance drops summaries at once, and starts once the rest fit.
+- The allowance covers summaries alone, and not the base table, the lists of values or the catalog.
+- Only unions of past questions are sized: the sets of columns that are exactly what some of them
+  need between them. If `--max-unions` can't cover them all, the likely smallest come first.
+- A build that outgrows its estimate pauses, its real size is measured, and the picks are made
+  again, even where that's slow.
+- A summary whose estimate doesn't fit is passed over, though an estimate can be some 5% high.
 - A question costs all the pages of what it reads, whatever its filters' values, so the history
   doesn't keep those. Old questions weigh as much as new ones.
 - Of two summaries that save the same per page, the one that saves more in all is picked, and then
@@ -54,11 +44,20 @@
 - A count that can't be recorded, as on a full disk, fails. `--no-record` needs no write access.
 - A damaged summary fails the count, and isn't passed over in silence. `repair` drops it.
 - To `repair`, a file of rows is also damaged if it has grown, or has a code that no value has.
-- The names `rows-N`, `values-N` and `summary-N` are the store's. If a file with such a name fails
-  the store's checksum and isn't in its catalog, every change is refused until it's moved away.
+- `repair` stops with 3 at a file that it can't open, and drops nothing.
+- An intact file that's copied in from another store or column isn't detected. If it has just the
+  name that an interrupted change could have left, it's removed as that change's leftover.
+- The names `rows-N`, `values-N` and `summary-N` are the store's. Any other file with such a name
+  gets every change refused until it's moved away. So does a leftover that's been altered since the
+  store left it. Whatever is written over one of the store's files counts as damage to that file.
+- Two more kinds of name are the store's, and a file with one is removed as a temporary file:
+  `.NAME.X.saving~`, where X is 16 hex digits, and `tmp-` with four long random numbers.
+- Until the first change to a store that an earlier release saved, that release's leftovers are
+  removed too: an intact file that it may have dropped, and an empty one named for the next summary.
 - Loading a file twice adds its rows twice. After a load that was interrupted or exited with 3,
   `report` shows whether they were added.
-- Values are compared and sorted as bytes, and may be empty. A CSV file's blank lines are skipped.
+- Values are compared and sorted as bytes, and may be empty.
+- A blank line in a CSV file is never a row. With one column, an empty value is written `""`.
 - A table's columns are fixed. There are at most 1,000, so that a record fits in a page, and a name
   can't be blank, or have `=` or a control character.
 - A question can be recorded up to a trillion times. In a log, a line that starts with # is skipped.
