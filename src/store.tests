@@ -115,6 +115,12 @@ test "what an earlier release dropped but didn't remove goes with the next chang
     before = files_in_folder()
     run("load -", "{header}t1,new,l1,r1\n")
     for name in ["values-3", "summary-7"] { write_file("db/{name}", before[name]) }
+    if each(false, true) {
+      var damaged = copy before["summary-7"]
+      damaged[100] ^= 1
+      write_file("db/summary-7", damaged)
+    }
+
     save_as_an_earlier_release()
     run("count")
     expect not files_in_folder().has("values-3") and not files_in_folder().has("summary-7")
