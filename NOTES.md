@@ -48,12 +48,14 @@
 - An intact file that's copied in from another store or column isn't detected. If it has just the
   name that an interrupted change could have left, it's removed as that change's leftover.
 - The names `rows-N`, `values-N` and `summary-N` are the store's. Any other file with such a name
-  gets every change refused until it's moved away. So does a leftover that's been altered since the
-  store left it. Whatever is written over one of the store's files counts as damage to that file.
+  gets every change refused until it's moved away. So does a leftover that's been altered, if no
+  part of it still passes its checksum. Whatever is written over one of the store's files counts as
+  damage to that file.
 - Two more kinds of name are the store's, and a file with one is removed as a temporary file:
   `.NAME.X.saving~`, where X is 16 hex digits, and `tmp-` with four long random numbers.
 - Until the first change to a store that an earlier release saved, that release's leftovers are
-  removed too: an intact file that it may have dropped, and an empty one named for the next summary.
+  removed too: a file that it may have dropped, if some part passes its checksum, and an empty one
+  that's named for the next summary.
 - Loading a file twice adds its rows twice. After a load that was interrupted or exited with 3,
   `report` shows whether they were added.
 - Values are compared and sorted as bytes, and may be empty.

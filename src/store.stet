@@ -99,8 +99,15 @@ fn Store.wrote(self, id: FileId) -> Bool {
   if @catalog.dropped?.get(id) is some(dropped) and @fingerprint(id) == dropped { return true }
   if id.kind == :values { return unsealed(@folder.read(id.name())) is not none }
   if found.size == 0 { return @catalog.may_have_left_empty(id) }
-  page = @folder.open(id.name()).read_exact(0, page_size) else return false
-  is_intact(page, PageAddress { file: id.number, number: 0 })
+
+  // A page's checksum covers its file's number, so any one of them shows whose file this is.
+  file = @folder.open(id.name())
+  for number in 0..found.size / page_size {
+    page = file.read_exact(number * page_size, page_size) else return false
+    if is_intact(page, PageAddress { file: id.number, number }) { return true }
+  }
+
+  false
 }
 
 // Removes those of these files that the catalog does without.
