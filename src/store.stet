@@ -203,12 +203,14 @@ fn Store.write_new(self, id: FileId, contents: [u8]) {
 
 pub fn Store.write_values(self, id: FileId, take values: List<Text>) {
   require id.kind == :values
+  claim never uses files except [io.Folder.save_new]
 
   @write_new(id, sealed(bytes.encode(ValueList { values })))
 }
 
 pub fn Store.write_rows(self, id: FileId, pages: [u8]) {
   require id.kind == :rows
+  claim never uses files except [io.Folder.save_new]
 
   @write_new(id, pages)
 }
