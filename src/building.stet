@@ -16,7 +16,8 @@ pub type Progress =
   | wrote(target: Outline, pages_so_far: Int, source: Columns?)
   | finished(summary: Outline, source: Columns?)
   | outgrew(target: Outline, real_pages: Int)
-  | dropped(Columns)
+  | measured(summary: Outline)
+  | dropped(List<Columns>)
 
 // Returns the first `limit` groups that follow `after`.
 fn next_groups(
@@ -130,8 +131,9 @@ fn build_step(edit store: Store, target: Outline, step_pages: SummaryPages) -> P
   if file.pages() > target.pages {
     groups = file.records + count_groups_after(store, source.files, target.columns, batch, limit)
     real = Outline { columns: target.columns, pages: file.layout.pages_for(groups) }
+    is_refresh = store.catalog.plan?.is_refresh() == true
     store.change((edit unwritten) => planning.correct_size(edit unwritten, real))
-    return :outgrew(target, real.pages)
+    return if is_refresh { :measured(real) } else { :outgrew(target, real.pages) }
   }
 
   summary = Summary.new(file)
@@ -150,6 +152,24 @@ fn build_step(edit store: Store, target: Outline, step_pages: SummaryPages) -> P
   catalog.finish_build(summary)
   store.commit_summary_pages(catalog, summary, new_pages)
   :finished(summary.outline(), source.summary)
+}
+
+// Finds the real size of a summary that isn't finished, without building it.
+fn measure(edit store: Store, columns: Columns, step_pages: SummaryPages) -> Outline {
+  proved require not store.catalog.shelf.has_finished(columns)
+
+  claim before Store.scan(scanned, read, needed, _) {
+    needed == columns and scanned.catalog.is_best_source(read, needed)
+  }
+
+  source = store.catalog.source_for(columns)
+  layout = store.catalog.summary_layout(columns)
+  limit = step_pages * layout.records_per_page()
+  batch = next_groups(store, source.files, columns, none, limit)
+  groups = batch.groups.size + count_groups_after(store, source.files, columns, batch, limit)
+  real = Outline { columns, pages: layout.pages_for(groups) }
+  store.change((edit catalog) => planning.correct_size(edit catalog, real))
+  real
 }
 
 // Works a summary out again from the base table, and says whether its file has those very pages.
@@ -195,11 +215,23 @@ fn drop(edit store: Store, columns: Columns) {
 
 // Takes the plan's next step, which writes at most `step_pages`. Returns none if there's no plan.
 pub fn take_step(edit store: Store, step_pages: SummaryPages) -> Progress? {
+  // A move goes by the history as it was when it started.
+  if store.catalog.plan?.purpose == :deferred_refresh {
+    store.change((edit catalog) => catalog.plan_refresh(catalog.workload(), catalog.to_keep()))
+  }
+
   match try store.catalog.next_step() {
     :build(target) => build_step(edit store, target, step_pages)
     :drop(columns) => {
       drop(edit store, columns)
-      :dropped(columns)
+      :dropped([columns])
+    }
+    :measure(columns) => :measured(measure(edit store, columns, step_pages))
+    :choose => {
+      var catalog = copy store.catalog
+      given_up = planning.choose(edit catalog)
+      store.commit(catalog)
+      :dropped(given_up)
     }
   }
 }

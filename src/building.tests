@@ -69,14 +69,65 @@ test "a build reads the source that it names, and no other" with scenarios {
   })
 }
 
-test "loading rows drops every summary and the plan" with scenarios {
+test "loading rows drops every summary, and plans to build the picks again" with scenarios {
   with_plan(() => {
     run("apply --steps 2 --step-pages 1")
     expect run("load -", header) == "Loaded 0 rows.\n" and summary_pages_on_disk() == 2
     expect run("load -", "{header}t1,d1,l1,r1\n")
-      == "Loaded 1 row.\nThe summaries were out of date, so they were dropped. Run `plan` again.\n"
+      == "Loaded 1 row.\nRun `apply` to bring the summaries up to date.\n"
     expect summary_pages_on_disk() == 0
-    expect run("apply") == "There's no move to make. `plan` starts one.\n"
+    expect run("apply") == """
+      Built (department, level, residency) from the base table: 1 page.
+      Built (term, department, level) from the base table: 2 pages.
+      Built (term, residency) from the base table: 1 page.
+      The move is over.
+
+      """
+  })
+}
+
+// These rows bring 260 more departments, so that two of `with_plan`'s summaries grow.
+const more_departments = as_csv(campus_rows(1000, seed: 3, departments: 300))
+
+test "summaries that grow are all kept if they fit, whatever the history says" with scenarios {
+  with_plan(() => {
+    run("apply")
+    run("allow 32K")
+    run("history clear")
+    run("load -", more_departments)
+    expect run("apply") == """
+      Found that (department, level, residency) needs 3 pages.
+      Built (department, level, residency) from the base table: 3 pages.
+      Found that (term, department, level) needs 4 pages.
+      Built (term, department, level) from the base table: 4 pages.
+      Built (term, residency) from the base table: 1 page.
+      The move is over.
+
+      """
+  })
+}
+
+test "summaries that no longer fit are measured, and then picked among" with scenarios {
+  with_plan(() => {
+    run("apply")
+    run("load -", more_departments)
+    expect run("apply --steps 1").starts_with("Found that (department, level, residency) needs")
+    expect run("report").ends_with("""
+      Steps to come:
+        1. measure (term, department, level)
+        2. measure (term, residency)
+        3. drop the summaries that can't be kept, and go on to build any others
+
+      """)
+    expect run("apply") == """
+      Found that (term, department, level) needs 4 pages.
+      Found that (term, residency) needs 1 page.
+      Dropped (term, department, level).
+      Built (department, level, residency) from the base table: 3 pages.
+      Built (term, residency) from the base table: 1 page.
+      The move is over.
+
+      """
   })
 }
 

@@ -7,7 +7,7 @@ import ./history { History, Shape, Times }
 import ./moves { Forecast, Step, sets_aside }
 import ./pages { Code, Layout, Pages, fits, max_columns }
 import ./picking { Demand, Outline, SummaryPages, Workload }
-import ./planning { Plan }
+import ./planning { Plan, Purpose }
 import ./problems { Refused }
 import ./shelf { HalfBuilt, Shelf, Summary }
 
@@ -82,7 +82,7 @@ pub fn Catalog.summary_layout(self, columns: Columns) -> Layout {
   Layout.for_groups(columns.map(column => @columns[column].value_count), @rows())
 }
 
-// Returns none unless this summary has been built or measured since the last load.
+// Returns none unless this summary has been built or measured since the rows last changed.
 pub fn Catalog.known_outline(self, columns: Columns) -> Outline? {
   Outline { columns, pages: try @real_sizes.get(columns) }
 }
@@ -163,25 +163,59 @@ pub fn Catalog.source_for(self, needed: [Int]) -> Source {
   Source { files: [file], summary: file.columns }
 }
 
-// New rows leave every summary out of date, along with the sizes that the plan rests on.
-pub fn Catalog.add_rows(edit self, take file: PageFile) {
-  claim @base == old @base + [file]
-  claim @shelf.finished.is_empty() and @shelf.half_built is none
-  claim @real_sizes.is_empty() and @plan is none
+// Returns the summaries that are to outlast a change of rows, at their sizes so far.
+pub fn Catalog.to_keep(self) -> List<Outline> {
+  plan = @plan else return @shelf.holdings().finished
+  if plan.has_to_choose() { plan.candidates } else { plan.targets }
+}
 
-  @base.push(file)
+// Other rows leave every summary out of date, along with the sizes that the plan rests on. So they
+// all go, and the plan is to build the ones to keep again.
+pub fn Catalog.change_rows(edit self, take base: List<PageFile>, is_deferred: Bool) {
+  claim @base == base
+  claim @shelf.finished.is_empty() and @shelf.half_built is none and @real_sizes.is_empty()
+
+  estimates = @to_keep()
+  @plan = none
+  @base = base
   @shelf.clear()
   @real_sizes.clear()
-  @plan = none
+  @plan_refresh(@workload(), estimates, if is_deferred { :deferred_refresh } else { :refresh })
+}
+
+// Plans to keep these summaries, in place of any earlier plan.
+pub fn Catalog.plan_refresh(
+  edit self,
+  take workload: Workload,
+  estimates: [Outline],
+  purpose: Purpose = :refresh,
+) {
+  candidates = estimates.map(estimate => @known_outline(estimate.columns) else estimate)
+  all_fit = @rows() > 0 and candidates.sum(summary => Int(summary.pages)) <= @shelf.allowance
+  targets = if all_fit { candidates } else { [] }
+  @start_plan(Plan { workload, candidates, targets, purpose })
+}
+
+// Returns the steps that lead to a choice among these summaries. An empty table has none to
+// measure.
+fn Catalog.steps_to_choose(self, candidates: [Outline]) -> List<Step> {
+  if @rows() == 0 { return [:choose] }
+  unmeasured = candidates.filter(summary => not @real_sizes.has(summary.columns))
+  unmeasured.map(summary => Step.measure(summary.columns)) + [Step.choose]
 }
 
 pub fn Catalog.next_step(self) -> Step? {
   plan = try @plan
+  if plan.has_to_choose() { return @steps_to_choose(plan.candidates)[0] }
   moves.next_step(@shelf.holdings(), plan.targets, @shelf.allowance)
 }
 
 pub fn Catalog.steps_to_come(self) -> List<Forecast> {
   plan = @plan else return []
+  if plan.has_to_choose() {
+    return @steps_to_choose(plan.candidates).map(step => Forecast { step })
+  }
+
   moves.forecast(@shelf.holdings(), plan.targets, @shelf.allowance)
 }
 

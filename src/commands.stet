@@ -25,11 +25,10 @@ pub fn load(folder: Path, file: Path?) -> Text {
 
 fn load_file(folder: Path, take input: io.Reader) -> Text {
   var opened = store.open_to_edit(folder)
-  had_summaries = opened.catalog.shelf.used_pages() > 0
-  rows = loading.load(edit opened, input)
+  rows = loading.load(edit opened, input, is_deferred: true)
   var text = "Loaded {rows.with_noun("row")}.\n"
-  if had_summaries and rows > 0 {
-    text.add("The summaries were out of date, so they were dropped. Run `plan` again.\n")
+  if rows > 0 and opened.catalog.plan is not none {
+    text.add("Run `apply` to bring the summaries up to date.\n")
   }
 
   text

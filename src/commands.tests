@@ -85,7 +85,7 @@ test "another command may run between any two steps of a move" {
       }
     })
 
-    goes_on = other is "count" | "plan"
+    goes_on = other is "count" | "plan" | "load"
     expect ending
       == if goes_on { "The move is over.\n" } else { "Another command ended the move.\n" }
   })

@@ -13,12 +13,18 @@ import ./store { Store }
 // A long load is split into files of about this many cells, so that it needn't fit in memory.
 const usual_cells_per_file = 1 << 24
 
-// A load that's under way. A value's code is its position in its column's set in `values`.
-type Load { catalog: Catalog, values: List<Set<Text>>, unwritten: List<Code> = [] }
+// A load that's under way. A value's code is its position in its column's set in `values`. `base`
+// has the files of rows that the table will have, so far.
+type Load {
+  catalog: Catalog,
+  base: List<PageFile>,
+  values: List<Set<Text>>,
+  unwritten: List<Code> = [],
+}
 
 fn Load.new(store: Store) -> Load {
   values = columns.all(store.catalog.columns.size).map(column => Set.of(store.read_values(column)))
-  Load { catalog: store.catalog, values }
+  Load { catalog: store.catalog, base: store.catalog.base, values }
 }
 
 // `cells` says which of the row's cells belongs to each of the table's columns.
@@ -34,7 +40,7 @@ fn Load.add_row(edit self, row: [Text], cells: [Int]) {
 
 fn Load.write_rows(edit self, store: Store) {
   claim @catalog.shelf.allowance == old @catalog.shelf.allowance
-  claim (old @catalog.base).is_prefix_of(@catalog.base)
+  claim (old @base).is_prefix_of(@base)
 
   if @unwritten.is_empty() { return }
   id = @catalog.new_file(:rows)
@@ -45,7 +51,7 @@ fn Load.write_rows(edit self, store: Store) {
   store.write_rows(id, writer.finish())
 
   records = @unwritten.size / width
-  @catalog.add_rows(PageFile { id, columns: columns.all(width), layout, records })
+  @base.push(PageFile { id, columns: columns.all(width), layout, records })
   @unwritten.clear()
 }
 
@@ -74,6 +80,7 @@ fn find_cells(catalog: Catalog, header: [Text]) -> List<Int> {
 pub fn load(
   edit store: Store,
   take input: io.Reader,
+  is_deferred: Bool = false,
   cells_per_file: Int = usual_cells_per_file,
 ) -> Int {
   var load = Load.new(store), cells = List<Int>()
@@ -106,7 +113,9 @@ pub fn load(
 
   load.write_rows(store)
   load.write_new_values(store)
-  added = load.catalog.rows() - store.catalog.rows()
-  if added > 0 { store.commit(take load.catalog) }
+  added = load.base.sum(file => Int(file.records)) - store.catalog.rows()
+  if added == 0 { return 0 }
+  load.catalog.change_rows(load.base, is_deferred)
+  store.commit(take load.catalog)
   added
 }

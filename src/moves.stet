@@ -8,8 +8,10 @@ import ./picking { Outline }
 // What's on disk. Only one summary is built at a time.
 pub data Holdings { finished: List<Outline> = [], half_built: Columns? = none }
 
-// A build starts its summary, or carries on with it. It never goes past the outline's pages.
-pub type Step = build(Outline) | drop(Columns)
+// A build starts its summary, or carries on with it. It never goes past the outline's pages. A
+// refresh whose summaries don't all fit has to measure them, and choose its targets, before it
+// builds.
+pub type Step = build(Outline) | drop(Columns) | measure(Columns) | choose
 
 spec fn is_smallest_suitable(finished: [Outline], needed: [Int], choice: Int?) -> Bool {
   at = choice else return every summary in finished { not covers(summary.columns, needed) }
@@ -95,6 +97,8 @@ pub fn next_step(held: Holdings, targets: [Outline], allowance: Pages) -> Step? 
   // A move can't get stuck.
   claim never panics
 
+  claim result is none | :build(_) | :drop(_)
+
   // Nothing is built twice.
   claim if result is :build(target) { not includes(held.finished, target.columns) }
 
@@ -163,6 +167,7 @@ pub fn forecast(take held: Holdings, targets: [Outline], allowance: Pages) -> Li
         held.finished.retain(summary => summary.columns != columns)
         if held.half_built == columns { held.half_built = none }
       }
+      :measure(_) | :choose => panic("the targets have been chosen")
     }
   }
 

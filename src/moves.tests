@@ -19,6 +19,7 @@ fn move(
       :build(target) =>
         "{letters(target.columns)}<{next.source.map(each => letters(each)) else "base"}"
       :drop(columns) => "-{letters(columns)}"
+      :measure(_) | :choose => panic("the targets are given")
     })
     .join(" ")
 }
@@ -63,6 +64,7 @@ test "any move ends at its targets, and stays within the allowance" (lots: [Lot;
         expect not includes(targets, gone)
         held.retain(each => each.columns != gone)
       }
+      :measure(_) | :choose => panic("the targets are given")
     }
 
     expect held.sum(each => Int(each.pages)) <= allowance

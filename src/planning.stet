@@ -6,9 +6,25 @@ import ./pages { Pages }
 import ./picking { Outline, Pick, Workload }
 import ./store { Store }
 
+// A refresh builds summaries again after the rows have changed. It's deferred until its first step
+// if the user asked for that.
+pub type Purpose = new_picks | refresh | deferred_refresh
+
 // A move that isn't over yet. It keeps what the targets were picked from, since they're picked
 // again if an estimate turns out too low.
-pub data Plan { workload: Workload, candidates: List<Outline>, targets: List<Outline> }
+//
+// A refresh's candidates are the summaries to keep. They're all its targets while they fit the
+// allowance, and otherwise it has no targets until it has chosen among them.
+pub data Plan {
+  workload: Workload,
+  candidates: List<Outline>,
+  targets: List<Outline>,
+  purpose: Purpose = :new_picks,
+}
+
+pub fn Plan.is_refresh(self) -> Bool { @purpose != :new_picks }
+
+pub fn Plan.has_to_choose(self) -> Bool { @is_refresh() and @targets.size < @candidates.size }
 
 // Makes the picks the catalog's plan, in place of any earlier one.
 pub fn pick_targets(
@@ -36,14 +52,32 @@ pub fn make_plan(edit store: Store, estimates: [Outline]) -> List<Pick> {
   picks
 }
 
-// Picks again, now that a target's real size is known. That can happen only once for each summary,
+// Plans again, now that a summary's real size is known. That can happen only once for each summary,
 // so a move always ends.
 pub fn correct_size(edit catalog: Catalog, real: Outline) {
   proved require not catalog.shelf.has_finished(real.columns)
 
   catalog.record_size(real)
   plan = copy catalog.plan else panic("a build belongs to a plan")
-  pick_targets(edit catalog, plan.workload, plan.candidates)
+  if plan.is_refresh() {
+    catalog.plan_refresh(plan.workload, plan.candidates)
+  } else {
+    pick_targets(edit catalog, plan.workload, plan.candidates)
+  }
+}
+
+// Gives up the summaries of a refresh that wouldn't be picked at their real sizes, and returns
+// those.
+pub fn choose(edit catalog: Catalog) -> List<Columns> {
+  plan = copy catalog.plan else panic("a choice belongs to a plan")
+
+  // An empty table has no pages to save, so nothing is picked for it.
+  ranked = plan.candidates.sorted_by(summary => (summary.columns.size, summary.columns[..]))
+  kept = picking.pick(plan.workload, ranked, catalog.shelf.allowance).map(pick => pick.summary)
+  given_up = ranked.filter(summary => not kept.has(summary)).map(summary => summary.columns)
+  catalog.give_up(given_up)
+  catalog.plan_refresh(plan.workload, kept)
+  given_up
 }
 
 // Returns the summaries that have to go, so that the rest fit in a lower allowance.

@@ -41,6 +41,8 @@ fn steps_to_come(catalog: Catalog) -> Text {
       :build(target) =>
         "build {label(catalog, target.columns)} from {source_label(catalog, next.source)}"
       :drop(columns) => "drop {label(catalog, columns)}"
+      :measure(columns) => "measure {label(catalog, columns)}"
+      :choose => "drop the summaries that can't be kept, and go on to build any others"
     }
 
     text.add("  {index + 1}. {action}\n")
@@ -86,7 +88,9 @@ pub fn progress(catalog: Catalog, progress: Progress) -> Text {
       sizes = "{pages.with_noun("page")}, not {target.pages.with_commas()}"
       "Found that {label(catalog, target.columns)} needs {sizes}, and picked again.\n"
     }
-    :dropped(columns) => dropped(catalog, [columns])
+    :measured(summary) =>
+      "Found that {label(catalog, summary.columns)} needs {summary.pages.with_noun("page")}.\n"
+    :dropped(summaries) => dropped(catalog, summaries)
   }
 }
 
