@@ -131,7 +131,7 @@ fn build_step(edit store: Store, target: Outline, step_pages: SummaryPages) -> P
   if file.pages() > target.pages {
     groups = file.records + count_groups_after(store, source.files, target.columns, batch, limit)
     real = Outline { columns: target.columns, pages: file.layout.pages_for(groups) }
-    is_refresh = store.catalog.plan?.is_refresh() == true
+    is_refresh = store.catalog.is_refreshing()
     store.change((edit unwritten) => planning.correct_size(edit unwritten, real))
     return if is_refresh { :measured(real) } else { :outgrew(target, real.pages) }
   }

@@ -2,7 +2,7 @@ import server/scenarios {
   CommandResult, main_host, read_file_bytes, remove_file, run_command, write_file,
 }
 import ./helpers {
-  as_csv, campus_rows, expect_damage, files_in_folder, flip_a_bit, header, names,
+  as_csv, campus_rows, expect_damage, files_in_folder, flip_a_bit, header, more_departments, names,
   plan_with_wrong_estimates, run, summary_pages_on_disk, with_campus, with_plan, with_store,
   with_three_columns,
 }
@@ -69,11 +69,11 @@ test "a build reads the source that it names, and no other" with scenarios {
   })
 }
 
-test "loading rows drops every summary, and plans to build the picks again" with scenarios {
+test "a deferred load drops every summary, and plans to build the picks again" with scenarios {
   with_plan(() => {
     run("apply --steps 2 --step-pages 1")
     expect run("load -", header) == "Loaded 0 rows.\n" and summary_pages_on_disk() == 2
-    expect run("load -", "{header}t1,d1,l1,r1\n")
+    expect run("load - --defer", "{header}t1,d1,l1,r1\n")
       == "Loaded 1 row.\nRun `apply` to bring the summaries up to date.\n"
     expect summary_pages_on_disk() == 0
     expect run("apply") == """
@@ -86,15 +86,12 @@ test "loading rows drops every summary, and plans to build the picks again" with
   })
 }
 
-// These rows bring 260 more departments, so that two of `with_plan`'s summaries grow.
-const more_departments = as_csv(campus_rows(1000, seed: 3, departments: 300))
-
 test "summaries that grow are all kept if they fit, whatever the history says" with scenarios {
   with_plan(() => {
     run("apply")
     run("allow 32K")
     run("history clear")
-    run("load -", more_departments)
+    run("load - --defer", more_departments)
     expect run("apply") == """
       Found that (department, level, residency) needs 3 pages.
       Built (department, level, residency) from the base table: 3 pages.
@@ -110,7 +107,7 @@ test "summaries that grow are all kept if they fit, whatever the history says" w
 test "summaries that no longer fit are measured, and then picked among" with scenarios {
   with_plan(() => {
     run("apply")
-    run("load -", more_departments)
+    run("load - --defer", more_departments)
     expect run("apply --steps 1").starts_with("Found that (department, level, residency) needs")
     expect run("report").ends_with("""
       Steps to come:
@@ -313,7 +310,7 @@ test "whatever befalls any files, repair names all that it can't mend, or else e
 ) with scenarios {
   set_time_limit(120s)
   with_plan(() => {
-    run("load -", "{header}t1,new,l1,r1\n")
+    run("load - --defer", "{header}t1,new,l1,r1\n")
     run("plan")
     if steps > 0 { run("apply --steps {steps} --step-pages 1") }
     questions = names + ["term department level", names.join(" ")]

@@ -163,6 +163,8 @@ pub fn Catalog.source_for(self, needed: [Int]) -> Source {
   Source { files: [file], summary: file.columns }
 }
 
+pub fn Catalog.is_refreshing(self) -> Bool { @plan is some(planned) and planned.is_refresh() }
+
 // Returns the summaries that are to outlast a change of rows, at their sizes so far.
 pub fn Catalog.to_keep(self) -> List<Outline> {
   plan = @plan else return @shelf.holdings().finished

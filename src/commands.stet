@@ -7,31 +7,105 @@ import ./building
 import ./counting
 import ./history
 import ./loading
+import ./moves
 import ./pages { page_size }
-import ./picking { SummaryPages }
+import ./picking { Outline, SummaryPages }
 import ./planning
-import ./problems { Refused }
+import ./problems { Refused, Unsound }
 import ./questions
 import ./report
 import ./sizing
 import ./store { Store }
 
-pub fn load(folder: Path, file: Path?) -> Text {
-  input = io.reader_or_stdin(file)
-  if input.size() is not none { return load_file(folder, input) }
-  spooled = store.spool(folder, input)
-  load_file(folder, spooled.reader())
+const ended_by_another = "Another command ended the move.\n"
+
+pub data ChangeOptions {
+  defer: Bool,  // leave the summaries to `apply`, or to the next change of rows
 }
 
-fn load_file(folder: Path, take input: io.Reader) -> Text {
-  var opened = store.open_to_edit(folder)
-  rows = loading.load(edit opened, input, is_deferred: true)
-  var text = "Loaded {rows.with_noun("row")}.\n"
-  if rows > 0 and opened.catalog.plan is not none {
-    text.add("Run `apply` to bring the summaries up to date.\n")
+pub ChangeOptions is cli.Cli
+
+// What to tell of a change of rows, and the summaries that it leaves to bring up to date.
+data Changed { lines: Text, to_keep: List<Outline> }
+
+fn Changed.new(opened: Store, rows: Int, take lines: Text) -> Changed {
+  Changed { lines, to_keep: if rows > 0 { opened.catalog.to_keep() } else { [] } }
+}
+
+// Opens the store once all of the file is there to be read, and makes a change with it.
+fn change_with_file<E>(
+  folder: Path,
+  file: Path?,
+  change: fn(edit Store, take io.Reader) -> Changed fails E,
+) -> Changed {
+  input = io.reader_or_stdin(file)
+  if input.size() is not none {
+    var opened = store.open_to_edit(folder)
+    return change(edit opened, input)
   }
 
-  text
+  spooled = store.spool(folder, input)
+  var opened = store.open_to_edit(folder)
+  change(edit opened, spooled.reader())
+}
+
+pub fn load<E>(folder: Path, file: Path?, options: ChangeOptions, tell: fn(Str) fails E) -> Text {
+  changed = change_with_file(folder, file, (edit opened, take input) => {
+    rows = loading.load(edit opened, input, options.defer)
+    Changed.new(opened, rows, report.loaded(rows))
+  })
+
+  tell_and_refresh(folder, changed, options, tell)
+}
+
+// What a change of rows tells of a step of its move, and the summaries that are then still to keep.
+data Refreshed { lines: Text, to_keep: List<Outline>, is_last: Bool }
+
+// Another command may have ended the move, or planned one of its own, which is left to `apply`.
+fn take_refresh_step(folder: Path, to_keep: [Outline]) -> Refreshed {
+  var opened = store.open_to_edit(folder)
+  if not opened.catalog.is_refreshing() {
+    finished = opened.catalog.shelf.holdings().finished
+    is_cut_short = not moves.apart_from(to_keep, finished).is_empty()
+    lines = if is_cut_short { ended_by_another } else { "" }
+    return Refreshed { lines, to_keep: finished, is_last: true }
+  }
+
+  progress = building.take_step(edit opened, building.usual_step_pages)
+  Refreshed {
+    lines: if progress is :dropped(given_up) {
+      report.dropped(opened.catalog, given_up)
+    } else {
+      ""
+    },
+    to_keep: opened.catalog.to_keep(),
+    is_last: opened.catalog.plan is none,
+  }
+}
+
+// Tells of a change of rows at once, and then takes the move that it planned, unless that's
+// deferred.
+fn tell_and_refresh<E>(
+  folder: Path,
+  changed: Changed,
+  options: ChangeOptions,
+  tell: fn(Str) fails E,
+) -> Text {
+  tell(changed.lines)
+  if changed.to_keep.is_empty() { return "" }
+  if options.defer { return "Run `apply` to bring the summaries up to date.\n" }
+
+  var to_keep = changed.to_keep
+  loop {
+    // A refusal would say that nothing has changed.
+    step = take_refresh_step(folder, to_keep) catch Refused(refused) {
+      fail Unsound { messages: [refused.message] }
+    }
+
+    if not step.lines.is_empty() { tell(step.lines) }
+    if step.is_last { return report.up_to_date(step.to_keep.size) }
+    to_keep = step.to_keep
+  }
 }
 
 pub data CountOptions {
@@ -134,7 +208,7 @@ pub fn apply<E>(
   var steps = 0
   while max_steps != steps {
     taken = take_step(folder, step_pages) else {
-      if steps > 0 { return "Another command ended the move.\n" }
+      if steps > 0 { return ended_by_another }
       return "There's no move to make. `plan` starts one.\n"
     }
 

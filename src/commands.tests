@@ -24,6 +24,10 @@ fn move_to(allowance: Str) {
   _ = apply("db", none, 1, _ => {})
 }
 
+fn load_file(file: Path, defer: Bool = false) -> ignorable Text {
+  load("db", file, ChangeOptions { defer }, _ => {})
+}
+
 fn answers(base: Bool) -> List<Text> {
   questions: List<List<Text>> = [["term", "department"], ["level", "term=t1"], ["residency"]]
   questions.map(words => count("db", words, CountOptions { base, explain: false, no_record: true }))
@@ -35,7 +39,7 @@ fn prepare() {
   io.save("rows.csv", as_csv(campus_rows(4000)))
   io.save("old.log", campus_log)
   io.save("new.log", "9 term department residency\n1 term level\n")
-  _ = load("db", "rows.csv")
+  load_file("rows.csv")
   add_history("db", "old.log")
   move_to("20K")
   clear_history("db")
@@ -64,33 +68,76 @@ test "crashes in a move never break the allowance or change a count" {
   })
 }
 
+fn run_other(command: Str) {
+  _ = match command {
+    "count" => count("db", ["term"], CountOptions { base: false, explain: false, no_record: false })
+    "plan" => plan("db", sizing.usual_max_unions)
+    "allow" => allow("db", "8K")
+    "load" => load_file("more.csv")
+    "defer" => load_file("more.csv", defer: true)
+    else => apply("db", none, 1, _ => {})
+  }
+}
+
 test "another command may run between any two steps of a move" {
   prepare()
   _ = allow("db", "16K")
   _ = plan("db", sizing.usual_max_unions)
   io.save("more.csv", as_csv(campus_rows(1)))
-  (turn, other) = (each(1..7), each("count", "plan", "allow", "load", "apply"))
+  (turn, other) = (each(1..7), each("count", "plan", "allow", "load", "defer", "apply"))
   var steps = 0
   always(files_fit_the_allowance, () => {
     ending = apply("db", none, 1, _ => {
       steps += 1
-      if steps != turn { return }
-      _ = match other {
-        "count" =>
-          count("db", ["term"], CountOptions { base: false, explain: false, no_record: false })
-        "plan" => plan("db", sizing.usual_max_unions)
-        "allow" => allow("db", "8K")
-        "load" => load("db", "more.csv")
-        else => apply("db", none, 1, _ => {})
-      }
+      if steps == turn { run_other(other) }
     })
 
-    goes_on = other is "count" | "plan" | "load"
+    goes_on = other is "count" | "plan" | "defer"
     expect ending
       == if goes_on { "The move is over.\n" } else { "Another command ended the move.\n" }
   })
 
   expect answers(base: false) == answers(base: true)
+}
+
+test "so it may between a load's rows and its summaries" {
+  prepare()
+  io.save("more.csv", as_csv(campus_rows(1)))
+  other = each("count", "plan", "allow", "load", "defer", "apply")
+  var told = ""
+  always(files_fit_the_allowance, () => {
+    ending = load("db", "more.csv", ChangeOptions { defer: false }, lines => {
+      if told.is_empty() {
+        expect store.read("db").rows() == 4001 and answers(base: false) == answers(base: true)
+        run_other(other)
+      }
+
+      told.add(lines)
+    })
+
+    told.add(ending)
+  })
+
+  is_cut_short = other is "plan" | "allow"
+  expect told
+    == "Loaded 1 row.\n" + if is_cut_short { ended_by_another } else { "Summaries up to date: 3\n" }
+  expect store.read("db").shelf.finished.size == if is_cut_short { 0 } else { 3 }
+  expect (store.read("db").plan is not none) == (other == "plan")
+  expect answers(base: false) == answers(base: true)
+}
+
+test "a file that's in the way of a load's summaries isn't a refusal, as the rows are in" {
+  prepare()
+  io.save("more.csv", as_csv(campus_rows(1)))
+  expect load(
+    "db",
+    "more.csv",
+    ChangeOptions { defer: false },
+    _ => io.save("db/rows-99", "mine"),
+  ) fails Unsound { .. }
+  io.remove("db/rows-99")
+  expect apply("db", none, 1, _ => {}) == "The move is over.\n"
+  expect store.read("db").shelf.finished.size == 3
 }
 
 const changes_in_a_move = 110
@@ -290,7 +337,7 @@ fn Dropper.run(self) {
   _ = match self {
     :repair => repair("db")
     :allow => allow("db", "0")
-    :load => load("db", "more.csv")
+    :load => load_file("more.csv")
     :apply => apply("db", none, 1, _ => {})
   }
 }

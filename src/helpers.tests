@@ -130,6 +130,9 @@ pub fn with_plan(scene: fn()) {
   })
 }
 
+// These rows bring some 250 more departments, so `with_plan`'s summaries take 3, 4 and 1 pages.
+pub const more_departments = as_csv(campus_rows(1000, seed: 3, departments: 300))
+
 // Plans as if every summary that hasn't been measured took this many pages.
 pub fn save_wrong_plan(pages: SummaryPages) {
   var opened = store.open_to_edit("db")

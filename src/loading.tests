@@ -2,7 +2,10 @@ import io
 import server/scenarios {
   check_all_or_nothing, main_host, read_file, read_file_bytes, start_command, wait, write_file,
 }
-import ./helpers { expect_damage, expect_refusal, few_rows, flip_a_bit, header, run, with_store }
+import ./helpers {
+  expect_damage, expect_refusal, few_rows, flip_a_bit, header, run, with_store, more_departments,
+  summary_pages_on_disk, with_plan,
+}
 
 test "each load adds its rows" with scenarios {
   with_store(() => {
@@ -133,5 +136,81 @@ test "a long load is split into files, whose codes get wider as values are added
     expect run("count department department=d0 department=d299")
       == "department,count\nd0,2\nd299,2\n"
     expect run("count") == "count\n600\n"
+  })
+}
+
+const one_row = "{header}t1,d1,l1,r1\n"
+const deferred = "Run `apply` to bring the summaries up to date.\n"
+
+test "a load brings the finished summaries up to date, or a move's picks" with scenarios {
+  with_plan(() => {
+    steps = each(0, 2, 9)
+    if steps > 0 { run("apply --steps {steps} --step-pages 1") }
+    expect run("load -", one_row) == "Loaded 1 row.\nSummaries up to date: 3\n"
+    expect summary_pages_on_disk() == 4 and run("count") == "count\n8001\n"
+    expect run("apply") == "There's no move to make. `plan` starts one.\n"
+  })
+}
+
+test "a summary that the move didn't pick isn't kept, and isn't told of" with scenarios {
+  with_plan(() => {
+    run("apply")
+    run("history clear")
+    picks = each(0, 1)
+    if picks == 1 { run("history add -", "1 level") }
+    run("plan")
+    expect run("load -", one_row) == "Loaded 1 row.\n" + "Summaries up to date: 1\n".repeat(picks)
+    expect summary_pages_on_disk() == picks
+  })
+}
+
+test "nor is a half-built one whose move has ended" with scenarios {
+  with_plan(() => {
+    run("apply --steps 2 --step-pages 1")
+    run("allow 1M")
+    expect run("load -", one_row) == "Loaded 1 row.\nSummaries up to date: 1\n"
+    expect summary_pages_on_disk() == 1
+  })
+}
+
+test "summaries that no longer fit are picked among by the present history" with scenarios {
+  with_plan(() => {
+    run("history add -", "900 term department")
+    expect run("load -", more_departments) == """
+      Loaded 1,000 rows.
+      Dropped (term, residency).
+      Dropped (department, level, residency).
+      Summaries up to date: 1
+
+      """
+    expect summary_pages_on_disk() == 4
+  })
+}
+
+test "deferred loads give no summary up, and the next change of rows takes their move"
+    with scenarios {
+  with_plan(() => {
+    run("apply")
+    expect run("load - --defer", more_departments) == "Loaded 1,000 rows.\n{deferred}"
+    if each(false, true) { run("apply --steps 2") }
+    expect run("load - --defer", one_row) == "Loaded 1 row.\n{deferred}"
+    expect run("load - {each("", "--defer")}", header) == "Loaded 0 rows.\n"
+    expect summary_pages_on_disk() == 0
+    expect run("load -", one_row)
+      == "Loaded 1 row.\nDropped (term, department, level).\nSummaries up to date: 2\n"
+  })
+}
+
+test "a deferred load says no more if there's no summary to keep" with scenarios {
+  with_store(() => { expect run("load - --defer", one_row) == "Loaded 1 row.\n" })
+}
+
+test "a deferred move goes by the history at its first step" with scenarios {
+  with_plan(() => {
+    run("load - --defer", more_departments)
+    has_started = each(false, true)
+    if has_started { run("apply --steps 1") }
+    run("history add -", "900 term department")
+    expect run("apply").contains("Dropped (term, department, level).") == has_started
   })
 }

@@ -4,7 +4,7 @@ import io
 import system
 import ./building
 import ./catalog { Catalog }
-import ./commands { CountOptions }
+import ./commands { ChangeOptions, CountOptions }
 import ./history
 import ./problems { Damaged, Refused, Unsound }
 import ./report
@@ -35,7 +35,7 @@ data Options {
 
 type Command =
   | create(columns: List<Text>)  // make a store for a table with these columns
-  | load(file: cli.FileOrDash)  // add the rows of a CSV file, whose first line names its columns
+  | load(file: cli.FileOrDash, ChangeOptions)  // add the rows of a CSV file that names its columns
   | count(words: List<Text>, CountOptions)  // count by each COLUMN, where COLUMN=VALUE
   | history(HistoryCommand)  // show or change the record of past questions
   | sizes(SizingOptions)  // estimate the size of each summary that could save some reading
@@ -67,7 +67,7 @@ Options is cli.Cli { folder as "STORE", command as "COMMAND" }
 fn dispatch(folder: Path, command: Command) {
   match command {
     :create(names) => store.create(folder, Catalog.new(names))
-    :load(file) => print(commands.load(folder, file.path()))
+    :load(file, options) => print(commands.load(folder, file.path(), options, line => print(line)))
     :count(words, options) => print(commands.count(folder, words, options))
     :history(:show) => print(history.as_log(store.read(folder)))
     :history(:add(file)) => commands.add_history(folder, file.path())

@@ -41,7 +41,7 @@ fn includes(summaries: [Outline], columns: Columns) -> Bool {
 
 // Returns those of the `summaries` that aren't among the `others`. A forecast does this for each of
 // its steps, so it can't afford to compare every pair.
-fn apart_from(summaries: [Outline], others: [Outline]) -> List<Outline> {
+pub fn apart_from(summaries: [Outline], others: [Outline]) -> List<Outline> {
   claim result == summaries.filter(summary => not includes(others, summary.columns))
 
   left_out = Set.of(others.map(other => other.columns[..]))

@@ -85,7 +85,7 @@ test "a plan after a load doesn't rest on the old table's sizes" with scenarios 
     run("allow 1M")
     expect printed_picks(run("plan")) == ["(department, level) 1 7"]
     run("apply")
-    run("load -", as_csv(wide_rows))
+    run("load - {each("", "--defer")}", as_csv(wide_rows))
     expect printed_picks(run("plan")) == ["(department, level) 2 14"]
   })
 }

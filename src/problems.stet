@@ -8,5 +8,5 @@ pub data Damaged { file: Text }
 
 pub fn Damaged.message(self) -> Text { "\"{@file}\" is damaged" }
 
-// Some of the table's own files are damaged or can't be read. There's a message for each.
+// Some of the store's files are damaged, or can't be read or written. There's a message for each.
 pub data Unsound { messages: List<Text> }

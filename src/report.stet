@@ -98,6 +98,12 @@ pub fn dropped(catalog: Catalog, summaries: [Columns]) -> Text {
   summaries.map(columns => "Dropped {label(catalog, columns)}.\n").join("")
 }
 
+pub fn loaded(rows: Int) -> Text { "Loaded {rows.with_noun("row")}.\n" }
+
+pub fn up_to_date(summaries: Int) -> Text {
+  if summaries == 0 { "" } else { "Summaries up to date: {summaries.with_commas()}\n" }
+}
+
 // A past question, and what it would read today.
 data Served { shape: Shape, times: Times, summary: Columns?, pages: Int }
 

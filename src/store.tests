@@ -51,7 +51,7 @@ const reads: List<Text> = ["db report", "db count term department --no-record"]
 table Command | arguments: Str {
   count       | "db count term department"
   quiet_count | "db count term level --no-record"
-  load_rows   | "db load more.csv"
+  load_rows   | "db load more.csv --defer"
   add_log     | "db history add more.log"
   raise       | "db allow 1M"
   replan      | "db plan"
@@ -113,7 +113,7 @@ test "what an earlier release dropped but didn't remove goes with the next chang
   with_plan(() => {
     run("apply")
     before = files_in_folder()
-    run("load -", "{header}t1,new,l1,r1\n")
+    run("load - --defer", "{header}t1,new,l1,r1\n")
     for name in ["values-3", "summary-7"] { write_file("db/{name}", before[name]) }
     if each(false, true) {
       var damaged = copy before["summary-7"]
