@@ -300,10 +300,10 @@ pub fn Catalog.new_file(edit self, kind: FileKind) -> FileId {
 
 // Says whether an interrupted change could have left this file, as one of these `leftovers`.
 pub fn Catalog.may_have_left(self, id: FileId, leftovers: Set<FileId>) -> Bool {
-  // Rows are never dropped, and an earlier release may have dropped any other file.
-  if id.number < @next_file { return id.kind != :rows and (@dropped?.has(id) else true) }
+  // A release that kept no list may have dropped any file but one of rows.
+  if id.number < @next_file { return @dropped?.has(id) else (id.kind != :rows) }
 
-  // A build makes one file. A load numbers its files in turn, and its rows come first.
+  // A build makes one file. A change of rows numbers its files in turn, and its rows come first.
   if id.number == @next_file { return id.kind != :values }
   follows_rows = leftovers.has(FileId { kind: :rows, number: id.number - 1 })
   match id.kind {

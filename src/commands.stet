@@ -58,6 +58,22 @@ pub fn load<E>(folder: Path, file: Path?, options: ChangeOptions, tell: fn(Str) 
   tell_and_refresh(folder, changed, options, tell)
 }
 
+pub fn remove<E>(
+  folder: Path,
+  words: [Text],
+  options: ChangeOptions,
+  tell: fn(Str) fails E,
+) -> Text {
+  changed = {
+    var opened = store.open_to_edit(folder)
+    filters = questions.parse_filters(opened.catalog, words)
+    rows = loading.remove(edit opened, filters, options.defer)
+    Changed.new(opened, rows, report.removed(rows))
+  }
+
+  tell_and_refresh(folder, changed, options, tell)
+}
+
 // What a change of rows tells of a step of its move, and the summaries that are then still to keep.
 data Refreshed { lines: Text, to_keep: List<Outline>, is_last: Bool }
 

@@ -6,7 +6,7 @@ import ./questions { Filter, Question }
 import ./store { Store }
 
 // Says for each of the column's codes whether the filter keeps it.
-fn kept_codes(store: Store, filter: Filter) -> List<Bool> {
+pub fn kept_codes(store: Store, filter: Filter) -> List<Bool> {
   wanted = Set.of(filter.values)
   store.read_values(filter.column).map(value => wanted.has(value))
 }

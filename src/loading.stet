@@ -1,4 +1,4 @@
-// Adds the rows of a CSV file to the base table.
+// Changes the base table's rows: adds those of a CSV file, and takes out those that filters match.
 import csv
 import io
 import streams
@@ -8,24 +8,30 @@ import ./columns
 import ./files { PageFile }
 import ./pages { Code, Layout, PageAddress, PageWriter }
 import ./problems { Refused }
+import ./questions { Filter }
+import ./removing { Removal }
 import ./store { Store }
 
 // A long load is split into files of about this many cells, so that it needn't fit in memory.
 const usual_cells_per_file = 1 << 24
 
-// A load that's under way. A value's code is its position in its column's set in `values`. `base`
+// A change that's under way. A value's code is its position in its column's set in `values`. `base`
 // has the files of rows that the table will have, so far.
 type Load {
   catalog: Catalog,
   base: List<PageFile>,
   values: List<Set<Text>>,
+  cells_per_file: Int,
   unwritten: List<Code> = [],
 }
 
-fn Load.new(store: Store) -> Load {
+fn Load.new(store: Store, cells_per_file: Int) -> Load {
   values = columns.all(store.catalog.columns.size).map(column => Set.of(store.read_values(column)))
-  Load { catalog: store.catalog, base: store.catalog.base, values }
+  Load { catalog: store.catalog, base: store.catalog.base, values, cells_per_file }
 }
+
+// The layout for rows that are added now.
+fn Load.layout(self) -> Layout { Layout.for_rows(@values.map(known => Size(known.size))) }
 
 // `cells` says which of the row's cells belongs to each of the table's columns.
 fn Load.add_row(edit self, row: [Text], cells: [Int]) {
@@ -38,14 +44,13 @@ fn Load.add_row(edit self, row: [Text], cells: [Int]) {
   }
 }
 
-fn Load.write_rows(edit self, store: Store) {
+fn Load.write_rows(edit self, store: Store, layout: Layout) {
   claim @catalog.shelf.allowance == old @catalog.shelf.allowance
   claim (old @base).is_prefix_of(@base)
 
   if @unwritten.is_empty() { return }
   id = @catalog.new_file(:rows)
   width = @values.size
-  layout = Layout.for_rows(@values.map(known => Size(known.size)))
   var writer = PageWriter.new(layout, PageAddress { file: id.number, number: 0 })
   for row in @unwritten.chunks(width) { writer.add(row, 1) }
   store.write_rows(id, writer.finish())
@@ -76,14 +81,9 @@ fn find_cells(catalog: Catalog, header: [Text]) -> List<Int> {
   })
 }
 
-// Adds all of the rows or none, and returns how many there were.
-pub fn load(
-  edit store: Store,
-  take input: io.Reader,
-  is_deferred: Bool = false,
-  cells_per_file: Int = usual_cells_per_file,
-) -> Int {
-  var load = Load.new(store), cells = List<Int>()
+// Returns how many rows there were. The last of them may be left unwritten.
+fn Load.read_csv(edit self, store: Store, take input: io.Reader) -> Int {
+  var added = 0, cells = List<Int>()
   var lines = streams.LineReader.new(system.no_limit)
   var rows = csv.named_line_reader_with(csv.Options {
     header_rules: csv.HeaderRules { duplicate_names: :first },  // `find_cells` checks the table's.
@@ -91,7 +91,7 @@ pub fn load(
   })
 
   loop {
-    invariant load.catalog.shelf.allowance == store.catalog.shelf.allowance
+    invariant @catalog.shelf.allowance == old @catalog.shelf.allowance
 
     has_line = lines.next(() => input.next()) catch streams.LineTooLong(_) {
       panic("lines have no limit")
@@ -103,19 +103,71 @@ pub fn load(
     }
 
     if cells.is_empty() and (not rows.names.is_empty() or not has_line) {
-      cells = find_cells(load.catalog, rows.names)
+      cells = find_cells(@catalog, rows.names)
     }
 
-    if step is :row { load.add_row(rows.row, cells) }
-    if load.unwritten.size >= cells_per_file { load.write_rows(store) }
-    if not has_line { break }
+    if step is :row {
+      @add_row(rows.row, cells)
+      added += 1
+    }
+
+    if @unwritten.size >= @cells_per_file { @write_rows(store, @layout()) }
+    if not has_line { return added }
+  }
+}
+
+// Writes the unwritten rows, and what's left of the files that lose some. Those rows keep their
+// layout, and share a file where they can, so they never take more pages than they did.
+fn Load.write_rest(edit self, store: Store, removal: Removal) {
+  var layout = @layout()
+  for hit in reverse removal.hits.sorted_by(hit => hit.file.layout.code_widths.sum()) {
+    @base.retain(file => file != hit.file)
+    cells_left = (hit.file.records - hit.rows) * @values.size
+    if cells_left == 0 { continue }
+    if hit.file.layout != layout or @unwritten.size + cells_left > @cells_per_file {
+      @write_rows(store, layout)
+      layout = hit.file.layout
+    }
+
+    store.scan_rows(hit.file, row => {
+      if not removing.matches(removal.filters, row) { @unwritten.extend(row) }
+    })
   }
 
-  load.write_rows(store)
-  load.write_new_values(store)
-  added = load.base.sum(file => Int(file.records)) - store.catalog.rows()
-  if added == 0 { return 0 }
-  load.catalog.change_rows(load.base, is_deferred)
-  store.commit(take load.catalog)
+  @write_rows(store, layout)
+}
+
+// Makes the change, unless it adds and removes no row.
+fn Load.commit(take self, edit store: Store, added: Int, removal: Removal, is_deferred: Bool) {
+  if added == 0 and removal.hits.is_empty() { return }
+  @write_rest(store, removal)
+  @write_new_values(store)
+  @catalog.change_rows(@base, is_deferred)
+  if @catalog.rows() != store.catalog.rows() - removal.rows() + added { panic("no row is lost") }
+  store.commit(take @catalog, removal.hits.map(hit => hit.file))
+}
+
+// Adds all of the rows or none, and returns how many there were.
+pub fn load(
+  edit store: Store,
+  take input: io.Reader,
+  is_deferred: Bool = false,
+  cells_per_file: Int = usual_cells_per_file,
+) -> Int {
+  var load = Load.new(store, cells_per_file)
+  added = load.read_csv(store, input)
+  load.commit(edit store, added, Removal {}, is_deferred)
   added
+}
+
+// Removes all of the rows that match or none, and returns how many there were.
+pub fn remove(
+  edit store: Store,
+  filters: [Filter],
+  is_deferred: Bool = false,
+  cells_per_file: Int = usual_cells_per_file,
+) -> Int {
+  removal = removing.find(store, filters)
+  Load.new(store, cells_per_file).commit(edit store, 0, removal, is_deferred)
+  removal.rows()
 }

@@ -36,6 +36,7 @@ data Options {
 type Command =
   | create(columns: List<Text>)  // make a store for a table with these columns
   | load(file: cli.FileOrDash, ChangeOptions)  // add the rows of a CSV file that names its columns
+  | remove(filters: List<Text>, ChangeOptions)  // remove the rows that match each COLUMN=VALUE
   | count(words: List<Text>, CountOptions)  // count by each COLUMN, where COLUMN=VALUE
   | history(HistoryCommand)  // show or change the record of past questions
   | sizes(SizingOptions)  // estimate the size of each summary that could save some reading
@@ -68,6 +69,7 @@ fn dispatch(folder: Path, command: Command) {
   match command {
     :create(names) => store.create(folder, Catalog.new(names))
     :load(file, options) => print(commands.load(folder, file.path(), options, line => print(line)))
+    :remove(words, options) => print(commands.remove(folder, words, options, line => print(line)))
     :count(words, options) => print(commands.count(folder, words, options))
     :history(:show) => print(history.as_log(store.read(folder)))
     :history(:add(file)) => commands.add_history(folder, file.path())

@@ -25,6 +25,19 @@ pub fn parse(catalog: Catalog, words: [Text]) -> Question {
   question
 }
 
+// Reads words such as `term=fall`, which say what rows to remove.
+pub fn parse_filters(catalog: Catalog, words: [Text]) -> List<Filter> {
+  if words.is_empty() {
+    fail Refused { message: "name at least one filter, as COLUMN=VALUE" }
+  }
+
+  if words.first_where(word => not word.has('=')) is some(word) {
+    fail Refused { message: "\"{word}\" isn't a filter; write COLUMN=VALUE" }
+  }
+
+  parse(catalog, words).filters
+}
+
 fn Question.add_filter(edit self, column: Int, value: Str) {
   match @filters.find_where(filter => filter.column == column) {
     some(at) => @filters[at].values.push(value)

@@ -100,6 +100,8 @@ pub fn dropped(catalog: Catalog, summaries: [Columns]) -> Text {
 
 pub fn loaded(rows: Int) -> Text { "Loaded {rows.with_noun("row")}.\n" }
 
+pub fn removed(rows: Int) -> Text { "Removed {rows.with_noun("row")}.\n" }
+
 pub fn up_to_date(summaries: Int) -> Text {
   if summaries == 0 { "" } else { "Summaries up to date: {summaries.with_commas()}\n" }
 }

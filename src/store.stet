@@ -152,12 +152,17 @@ fn Store.forget_dropped(edit self) {
   if @catalog.dropped is some(files) and not files.is_empty() { @save(@catalog, Map()) }
 }
 
-pub fn Store.commit(edit self, take catalog: Catalog) {
+// `rewritten` has the files of rows that the user asked to take some rows out of.
+pub fn Store.commit(edit self, take catalog: Catalog, rewritten: [PageFile] = []) {
   // The files that this drops are removed only afterwards, so they have to fit as well.
   proved require @catalog.shelf.fits_in(catalog.shelf.allowance)
 
-  // No loaded row is ever given up.
-  proved require @catalog.base.is_prefix_of(catalog.base)
+  // No other loaded row is ever given up.
+  proved require every file in @catalog.base { catalog.base.has(file) or rewritten.has(file) }
+
+  // No summary outlasts the rows that it was built from.
+  proved require catalog.base == @catalog.base
+    or (catalog.shelf.finished.is_empty() and catalog.shelf.half_built is none)
 
   // A file is removed only once the catalog that does without it has been saved.
   claim before io.Folder.remove(_, name, _) {
@@ -257,7 +262,7 @@ pub fn Store.commit_summary_pages(edit self, take catalog: Catalog, summary: Sum
   // The pages are synced before the catalog names them.
   claim before io.Folder.save_new(_, _, _, _, durable) { durable }
   claim before io.File.write_at(_, _, _) { not io.File.sync called }
-  claim before Store.commit(_, _) { io.Folder.save_new returned _ or io.File.sync returned _ }
+  claim before Store.commit(_, _, _) { io.Folder.save_new returned _ or io.File.sync returned _ }
 
   start = summary.pages * page_size - pages.size
   if start == 0 {
@@ -320,10 +325,12 @@ pub fn Store.scan<E>(self, source: [PageFile], needed: [Int], visit: fn([Code], 
   }
 }
 
-fn Store.check_rows(self, file: PageFile) {
+// Calls `visit` for each row of one of the base table's files, and fails unless the file is sound.
+pub fn Store.scan_rows<E>(self, file: PageFile, visit: fn([Code]) fails E) {
   value_counts = file.columns.map(column => @catalog.columns[column].value_count)
   @scan([file], file.columns, (codes, _) => {
     if not codes.size.all_below(at => codes[at] < value_counts[at]) { fail @damaged(file.id) }
+    visit(codes)
   })
 
   if @is_longer_than(file.id, file.pages()) { fail @damaged(file.id) }
@@ -343,7 +350,7 @@ fn Store.flaw(self, id: FileId, check: fn() fails Damaged | io.Error) -> Text? {
 
 // Reads every file of rows and every list of values, and fails unless all of them are sound.
 pub fn Store.check_table(self) {
-  var messages = @catalog.base.filter_map(file => @flaw(file.id, () => @check_rows(file)))
+  var messages = @catalog.base.filter_map(file => @flaw(file.id, () => @scan_rows(file, _ => {})))
   for at, column in @catalog.columns {
     id = column.values else continue
     if @flaw(id, () => { _ = @read_values(at) }) is some(message) { messages.push(message) }
