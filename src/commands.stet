@@ -74,6 +74,23 @@ pub fn remove<E>(
   tell_and_refresh(folder, changed, options, tell)
 }
 
+pub fn replace<E>(
+  folder: Path,
+  file: Path?,
+  words: [Text],
+  options: ChangeOptions,
+  tell: fn(Str) fails E,
+) -> Text {
+  _ = questions.parse_filters(store.read(folder), words)  // A mistake is refused before the wait.
+  changed = change_with_file(folder, file, (edit opened, take input) => {
+    filters = questions.parse_filters(opened.catalog, words)
+    (removed, added) = loading.replace(edit opened, input, filters, options.defer)
+    Changed.new(opened, removed + added, report.removed(removed) + report.loaded(added))
+  })
+
+  tell_and_refresh(folder, changed, options, tell)
+}
+
 // What a change of rows tells of a step of its move, and the summaries that are then still to keep.
 data Refreshed { lines: Text, to_keep: List<Outline>, is_last: Bool }
 

@@ -81,8 +81,10 @@ fn find_cells(catalog: Catalog, header: [Text]) -> List<Int> {
   })
 }
 
-// Returns how many rows there were. The last of them may be left unwritten.
-fn Load.read_csv(edit self, store: Store, take input: io.Reader) -> Int {
+// Returns how many rows there were, and refuses any that doesn't match the filters. The last of
+// them may be left unwritten.
+fn Load.read_csv(edit self, store: Store, take input: io.Reader, filters: [Filter]) -> Int {
+  wanted = filters.map(filter => (filter.column, Set.of(filter.values)))
   var added = 0, cells = List<Int>()
   var lines = streams.LineReader.new(system.no_limit)
   var rows = csv.named_line_reader_with(csv.Options {
@@ -107,6 +109,10 @@ fn Load.read_csv(edit self, store: Store, take input: io.Reader) -> Int {
     }
 
     if step is :row {
+      if not wanted.all(((column, values)) => values.has(rows.row[cells[column]])) {
+        fail Refused { message: "line {rows.line}: the row doesn't match the filters" }
+      }
+
       @add_row(rows.row, cells)
       added += 1
     }
@@ -155,7 +161,7 @@ pub fn load(
   cells_per_file: Int = usual_cells_per_file,
 ) -> Int {
   var load = Load.new(store, cells_per_file)
-  added = load.read_csv(store, input)
+  added = load.read_csv(store, input, [])
   load.commit(edit store, added, Removal {}, is_deferred)
   added
 }
@@ -170,4 +176,28 @@ pub fn remove(
   removal = removing.find(store, filters)
   Load.new(store, cells_per_file).commit(edit store, 0, removal, is_deferred)
   removal.rows()
+}
+
+// Removes the rows that match and adds the file's, as one change. Returns how many of each there
+// were.
+pub fn replace(
+  edit store: Store,
+  take input: io.Reader,
+  filters: [Filter],
+  is_deferred: Bool = false,
+  cells_per_file: Int = usual_cells_per_file,
+) -> (Int, Int) {
+  removal = removing.find(store, filters)
+  var load = Load.new(store, cells_per_file)
+  added = load.read_csv(store, input, filters) catch Refused(refused) {
+    store.remove_leftovers()  // A long file's first rows have been written by now.
+    fail refused
+  }
+
+  if added == 0 {
+    fail Refused { message: "the file has no rows; `remove` only takes rows out" }
+  }
+
+  load.commit(edit store, added, removal, is_deferred)
+  (removal.rows(), added)
 }

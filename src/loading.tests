@@ -1,10 +1,11 @@
 import io
 import server/scenarios {
-  check_all_or_nothing, main_host, read_file, read_file_bytes, start_command, wait, write_file,
+  check_all_or_nothing, main_host, read_file, read_file_bytes, run_command, start_command, wait,
+  write_file,
 }
 import ./helpers {
-  expect_damage, expect_refusal, few_rows, flip_a_bit, header, run, with_store, more_departments,
-  summary_pages_on_disk, with_plan,
+  expect_damage, expect_refusal, few_rows, files_in_folder, flip_a_bit, header, run, with_store,
+  more_departments, summary_pages_on_disk, with_machine, with_plan,
 }
 
 test "each load adds its rows" with scenarios {
@@ -212,5 +213,110 @@ test "a deferred move goes by the history at its first step" with scenarios {
     if has_started { run("apply --steps 1") }
     run("history add -", "900 term department")
     expect run("apply").contains("Dropped (term, department, level).") == has_started
+  })
+}
+
+test "a term is corrected, and its summary is kept through it" with scenarios {
+  with_machine(() => {
+    run("create term level residency")
+    rows = "f,u,i\ns,u,i\nf,g,i\ns,g,i\nf,u,o\ns,u,o\nf,g,o\ns,g,o\n".repeat(175)
+    expect run("load -", "term,level,residency\n{rows}") == "Loaded 1,400 rows.\n"
+    run("history add -", "5 term level\n3 residency\n")
+    run("allow 4K")
+    expect run("plan") == """
+      Pick  Summary                   Pages  Page reads saved  Per page
+         1  (term, level, residency)      1                 8       8.0
+
+      Steps to come:
+        1. build (term, level, residency) from the base table
+
+      """
+    write_file(
+      "fall.csv",
+      "student,residency,level,term\ns1,i,u,f\ns2,i,u,f\ns3,o,d,f\ns4,i,g,f\ns5,i,d,f\n",
+    )
+    expect run("replace fall.csv term=f")
+      == "Removed 700 rows.\nLoaded 5 rows.\nSummaries up to date: 1\n"
+    expect run("remove level=g level=d residency=i")
+      == "Removed 177 rows.\nSummaries up to date: 1\n"
+    expect run("history show") == "5 term level\n3 residency\n"
+    outcome = run_command("db count term level --explain")
+    expect outcome.stdout == "term,level,count\nf,d,1\nf,u,2\ns,g,175\ns,u,350\n"
+    expect outcome.stderr == "Read 1 page of (term, level, residency).\n"
+  })
+}
+
+test "a replacement may find no row to remove" with scenarios {
+  with_plan(() => {
+    expect run("replace - term=winter --defer", "{header}winter,d1,l1,r1\n")
+      == "Removed 0 rows.\nLoaded 1 row.\n{deferred}"
+    expect run("count") == "count\n8001\n"
+  })
+}
+
+test "a replacement that's refused changes nothing" with scenarios {
+  with_plan(() => {
+    run("apply --steps 2 --step-pages 1")
+    before = files_in_folder()
+    expect_refusal("replace term=t1", "name at least one filter, as COLUMN=VALUE")
+    expect_refusal("replace - term", "\"term\" isn't a filter; write COLUMN=VALUE", one_row)
+    expect_refusal("replace - age=20", "the table has no \"age\" column", one_row)
+    expect_refusal("replace - term=t1", "the file has no \"term\" column", "")
+    expect_refusal(
+      "replace - term=t1",
+      "the file has no rows; `remove` only takes rows out",
+      header,
+    )
+    expect_refusal("replace - term=t1", "line 3: a quote isn't closed", "{one_row}\"")
+
+    // A blank line counts as a line, and a row is named by the line that it starts on.
+    rows = "{header}t1,\"d\n1\",l1,r1\n\nt2,d1,l1,r1\nt1,\"d\n1\",l2,r1\nt3,d1,l1,r1"
+    for (filters, line) in [
+      ("term=t1", 5),
+      ("term=t1 term=t2 level=l1", 6),
+      ("term=t1 term=t2", 8),
+    ] {
+      expect_refusal("replace - {filters}", "line {line}: the row doesn't match the filters", rows)
+    }
+
+    expect files_in_folder() == before
+  })
+}
+
+test "nor does one that's refused only after some of its rows were written" with scenarios {
+  with_plan(() => {
+    write_file("rows.csv", header + "t1,d1,l1,r1\n".repeat(2) + "t2,d1,l1,r1\n")
+    before = files_in_folder()
+    main_host().run_function(() => {
+      var opened = store.open_to_edit("db")
+      filters = [Filter { column: 0, values: ["t1"] }]
+      expect replace(edit opened, io.reader("rows.csv"), filters, cells_per_file: 4) fails Refused {
+        ..,
+      }
+    })
+
+    expect files_in_folder() == before
+  })
+}
+
+test "nor does one that finds damage" with scenarios {
+  with_plan(() => {
+    write_file("rows.csv", one_row)
+    flip_a_bit("rows-1")
+    before = files_in_folder()
+    expect_damage("replace rows.csv term=t1", "rows-1")
+    expect files_in_folder() == before
+  })
+}
+
+test "replacing a term with the same file again and again takes no more disk" with scenarios {
+  with_store(() => {
+    fall = header + "fall,art,phd,local\n".repeat(each(1, 700, 1023))
+    run("load -", fall + "spring,art,phd,local\n".repeat(each(0, 300, 1500)))
+    before = (run("report"), files_in_folder().size)
+    for _ in 0..3 {
+      run("replace - term=fall", fall)
+      expect (run("report"), files_in_folder().size) == before
+    }
   })
 }

@@ -18,6 +18,7 @@ claim never uses files except [
   store.open_to_read,
   store.open_to_edit,
   store.spool,
+  Store.remove_leftovers,
   Store.commit,
   Store.write_values,
   Store.write_rows,
@@ -34,9 +35,11 @@ data Options {
 }
 
 type Command =
-  | create(columns: List<Text>)  // make a store for a table with these columns
-  | load(file: cli.FileOrDash, ChangeOptions)  // add the rows of a CSV file that names its columns
+  | create(columns: List<Text>)                 // make a store for a table with these columns
+  | load(file: cli.FileOrDash, ChangeOptions)   // add the rows of a CSV file that names its columns
   | remove(filters: List<Text>, ChangeOptions)  // remove the rows that match each COLUMN=VALUE
+  // remove the rows that match each COLUMN=VALUE, and add a CSV file's in their place
+  | replace(file: cli.FileOrDash, filters: List<Text>, ChangeOptions)
   | count(words: List<Text>, CountOptions)  // count by each COLUMN, where COLUMN=VALUE
   | history(HistoryCommand)  // show or change the record of past questions
   | sizes(SizingOptions)  // estimate the size of each summary that could save some reading
@@ -70,6 +73,8 @@ fn dispatch(folder: Path, command: Command) {
     :create(names) => store.create(folder, Catalog.new(names))
     :load(file, options) => print(commands.load(folder, file.path(), options, line => print(line)))
     :remove(words, options) => print(commands.remove(folder, words, options, line => print(line)))
+    :replace(file, words, options) =>
+      print(commands.replace(folder, file.path(), words, options, line => print(line)))
     :count(words, options) => print(commands.count(folder, words, options))
     :history(:show) => print(history.as_log(store.read(folder)))
     :history(:add(file)) => commands.add_history(folder, file.path())

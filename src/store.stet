@@ -129,7 +129,7 @@ fn Store.in_the_way(self, id: FileId) -> Refused {
 }
 
 // Any other file with such a name is refused, since a later change might need that name.
-fn Store.remove_leftovers(self) {
+pub fn Store.remove_leftovers(self) {
   in_use = Set.of(@catalog.files())
   named = @folder.list_names().filter_map(name => FileId.from_name(name))
   leftovers = Set.of(named.filter(id => not in_use.has(id)))
