@@ -330,6 +330,8 @@ table Dropper | changes: Int {
   repair      | 30
   allow       | 40
   load        | 60
+  remove      | 60
+  replace     | 70
   apply       | 70
 }
 
@@ -338,6 +340,8 @@ fn Dropper.run(self) {
     :repair => repair("db")
     :allow => allow("db", "0")
     :load => load_file("more.csv")
+    :remove => remove("db", ["term=t1"], ChangeOptions { defer: false }, _ => {})
+    :replace => replace("db", "more.csv", ["term=t1"], ChangeOptions { defer: false }, _ => {})
     :apply => apply("db", none, 1, _ => {})
   }
 }
@@ -430,10 +434,11 @@ test "wherever a move is cut short, a user's file is refused and the store's own
   expect_next_change_to_tidy_up()
 }
 
-test "so it is wherever a load is cut short" {
+test "so it is wherever a change of rows is cut short" {
   set_time_limit(120s)
   prepare_to_drop()
-  interrupt(each(0..=Dropper.load.changes), Dropper.load.changes, () => Dropper.load.run())
+  change = each(Dropper.load, :remove, :replace)
+  interrupt(each(0..=change.changes), change.changes, () => change.run())
   expect_strays_to_be_refused(user_files)
   expect_next_change_to_tidy_up()
 }
@@ -461,4 +466,95 @@ test "the clean-up after a killed load can be cut short too" {
   expect store_files().size == before.size + 6
   interrupt(each(0..=changes_in_a_stage), changes_in_a_stage, () => clear_history("db"))
   expect_next_change_to_tidy_up()
+}
+
+// Replaces a term with one that has so many departments that the summaries no longer fit.
+fn correct_a_term<E>(tell: fn(Str) fails E) -> Text {
+  replace("db", "term.csv", ["term=t1"], ChangeOptions { defer: false }, tell)
+}
+
+fn prepare_to_correct() {
+  Fs.files = Move.roomy.files_after(0)
+  var rows = campus_rows(1000, seed: 3, departments: 300)
+  for edit row in rows { row[0] = "t1" }
+  io.save("term.csv", as_csv(rows))
+}
+
+data Outcome { answers: List<Text>, summaries: List<Outline> }
+
+Outcome is Bytes
+
+fn outcome() -> Outcome {
+  expect answers(base: false) == answers(base: true)
+  Outcome { answers: answers(base: true), summaries: store.read("db").shelf.holdings().finished }
+}
+
+// Returns how the store is before the correction, or after it. That's worked out only once.
+fn outcome_without_faults(is_corrected: Bool) -> Outcome {
+  saved = sim.cached("corrected: {is_corrected}", () => {
+    {
+      prepare_to_correct()
+      if is_corrected {
+        _ = correct_a_term(_ => {})
+      }
+
+      bytes.encode(outcome())
+    } catch _ {
+      panic("a change with no faults succeeds")
+    }
+  })
+
+  bytes.try_decode<Outcome>(saved) else panic("it was just encoded")
+}
+
+// Expects the table to be wholly as before or as after, and `apply` to end as if nothing had
+// failed.
+fn expect_correction_to_recover(was_told: Bool, before: Outcome, after: Outcome) {
+  found = outcome()
+  if found.answers == before.answers {
+    expect not was_told and found == before
+    return
+  }
+
+  // These would change the choice, if it went by the history as it is now.
+  io.save("later.log", "900 term residency\n")
+  add_history("db", "later.log")
+  _ = apply("db", none, 1, _ => {})
+  expect outcome() == after
+  expect_next_change_to_tidy_up()
+}
+
+const changes_in_a_correction = 130
+
+test "wherever a correction is cut short, it's all or nothing, and ends with the same summaries" {
+  set_time_limit(120s)
+  _ = Move.roomy.files_after(0)
+  (before, after) = (outcome_without_faults(false), outcome_without_faults(true))
+  expect before.summaries.size == 3 and after.summaries.size == 1
+  prepare_to_correct()
+  cut = each(0..=changes_in_a_correction)
+  always(files_fit_the_allowance, () => {
+    interrupt(cut, changes_in_a_correction, () => {
+      _ = correct_a_term(_ => {})
+    })
+
+    expect_correction_to_recover(false, before, after)
+  })
+}
+
+test "so it is whatever fails, and the rows are safe once that's been told" {
+  set_time_limit(120s)
+  _ = Move.roomy.files_after(0)
+  (before, after) = (outcome_without_faults(false), outcome_without_faults(true))
+  prepare_to_correct()
+  always(files_fit_the_allowance, () => {
+    was_told = simulate(() => {
+      var has_told = false
+      _ = correct_a_term(_ => has_told = true) catch _ { "" }
+      has_told
+    })
+
+    Disk.restart(0)  // The power fails, and all that wasn't synced is lost.
+    expect_correction_to_recover(was_told, before, after)
+  })
 }

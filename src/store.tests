@@ -3,8 +3,8 @@ import server/scenarios {
   write_file,
 }
 import ./helpers {
-  expect_damage, expect_refusal, few_rows, files_in_folder, flip_a_bit, header, run, with_machine,
-  with_plan, with_store,
+  as_csv, campus_rows, expect_damage, expect_refusal, few_rows, files_in_folder, flip_a_bit, header,
+  run, with_machine, with_plan, with_store,
 }
 import ./loading
 
@@ -52,6 +52,8 @@ table Command | arguments: Str {
   count       | "db count term department"
   quiet_count | "db count term level --no-record"
   load_rows   | "db load more.csv --defer"
+  remove_rows | "db remove term=t1 term=t2 --defer"
+  correct     | "db replace more.csv term=t1 --defer"
   add_log     | "db history add more.log"
   raise       | "db allow 1M"
   replan      | "db plan"
@@ -75,9 +77,23 @@ test "two commands at once act as if one ran after the other" with scenarios {
   in_the_middle_of_a_move(() => check_concurrent(first.arguments, second.arguments, reads: reads))
 }
 
+test "a correction and its move can run at the same time as another command" with scenarios {
+  set_time_limit(120s)
+  other = each("count term level", "load more.csv", "remove level=l1", "replace more.csv term=t1")
+  with_store(() => {
+    run("load -", as_csv(campus_rows(1100)))
+    run("history add -", "1 term level")
+    run("allow 4K")
+    run("plan")
+    write_file("more.csv", "{header}t1,new,l1,r1\n")
+    check_concurrent("db replace more.csv term=t1", "db {other}", reads: reads)
+  })
+}
+
 test "whatever fails, a command happens completely or not at all" with scenarios {
   set_time_limit(120s)
-  command = each(Command.count, :load_rows, :add_log, :raise, :replan, :finish_one)
+  command =
+    each(Command.count, :load_rows, :remove_rows, :correct, :add_log, :raise, :replan, :finish_one)
   in_the_middle_of_a_move(() => check_all_or_nothing(command.arguments, reads: reads))
 }
 
@@ -103,6 +119,16 @@ test "a store from the first release still reads, and its move resumes" with sce
   })
 }
 
+test "its rows can be replaced too, and its move's picks are kept" with scenarios {
+  with_machine(() => {
+    for (name, contents) in first_store { write_file("db/{name}", contents) }
+    expect run("replace - term=t3", "term,department\nt3,d7\n")
+      == "Removed 400 rows.\nLoaded 1 row.\nSummaries up to date: 2\n"
+    expect run("count term term=t3 term=t4") == "term,count\nt3,1\nt4,400\n"
+    expect run("repair") == "Every summary matches the base table.\n"
+  })
+}
+
 fn save_as_an_earlier_release() {
   var saved = main_host().run_function(() => read("db"))
   saved.dropped = none
@@ -124,6 +150,16 @@ test "what an earlier release dropped but didn't remove goes with the next chang
     save_as_an_earlier_release()
     run("count")
     expect not files_in_folder().has("values-3") and not files_in_folder().has("summary-7")
+  })
+}
+
+test "but an earlier release never dropped a file of rows" with scenarios {
+  with_plan(() => {
+    before = files_in_folder()
+    run("remove term=t1")
+    write_file("db/rows-1", before["rows-1"])
+    save_as_an_earlier_release()
+    expect_refusal("count", "\"db/rows-1\" is only named like the store's files; move it away")
   })
 }
 
