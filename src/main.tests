@@ -46,9 +46,31 @@ fn model_answer(rows: [List<Text>], question: Asked) -> Text {
 
 type Small = Int where 1 <= it <= 12
 
-// One round of a store's life: it may gain rows, and its history and allowance change.
+// A removal or a replacement is of the rows that have the value numbered 1 or 2 in this column.
+type Position = Int where 0 <= it <= 3
+type Change = load | remove(Position) | replace(Position)
+
+// Makes the change in the store, and in the model's rows.
+fn Change.make(self, edit rows: List<List<Text>>, seed: Int, option: Str) {
+  var command = "load -", more = campus_rows(300, seed: seed), told = ""
+  if self is :remove(column) | :replace(column) {
+    name = names[column]
+    filters = "{name}={name[..1]}1 {name}={name[..1]}2"
+    command = if self is :remove(_) { "remove {filters}" } else { "replace - {filters}" }
+    more.retain(row => self is :replace(_) and row[column][1..] is "1" | "2")
+    told = "Removed {rows.count(row => row[column][1..] is "1" | "2").with_noun("row")}.\n"
+    rows.retain(row => row[column][1..] is not "1" | "2")
+  }
+
+  if not more.is_empty() { told.add("Loaded {more.size.with_noun("row")}.\n") }
+  expect run("{command} {option}", as_csv(more)).starts_with(told)
+  rows.extend(more)
+}
+
+// One round of a store's life: its rows may change, and its history and allowance do.
 data Round {
-  loads_rows: Bool,
+  change: Change?,
+  defers: Bool,
   forgets: Bool,
   asked: [(Asked, Small); 3],
   allowance: Small,
@@ -61,15 +83,18 @@ test "every count matches a model, and the files fit the allowance" (rounds: [Ro
     with scenarios {
   set_time_limit(120s)
   with_store(() => {
-    var rows = campus_rows(4000)
+    var rows = campus_rows(4000), allowance = 0
     run("load -", as_csv(rows))
     for number, round in rounds {
-      if round.loads_rows {
-        more = campus_rows(300, seed: number + 2)
-        run("load -", as_csv(more))
-        rows.extend(more)
+      if round.change is some(change) {
+        change.make(edit rows, number + 2, if round.defers { "--defer" } else { "" })
+        expect summary_pages_on_disk() <= allowance
+        for (question, _) in round.asked {
+          expect run("count{words(question)} --no-record") == model_answer(rows, question)
+        }
       }
 
+      allowance = round.allowance
       run("allow {round.allowance * 4}K")
       expect summary_pages_on_disk() <= round.allowance
       if round.forgets { run("history clear") }

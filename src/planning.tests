@@ -171,14 +171,20 @@ fn model_reading(history: [PastQuestion], kept: [Int]) -> Int {
   })
 }
 
+const every_set = List.filled_by(16, set => set)
+
 // Returns each pick's columns and benefit.
-fn model_picks(history: [PastQuestion], allowance: Int) -> List<(Int, Int)> {
+fn model_picks(
+  history: [PastQuestion],
+  allowance: Int,
+  among: [Int] = every_set,
+) -> List<(Int, Int)> {
   var picks = List<(Int, Int)>()
   loop {
     kept = picks.map(pick => pick.0)
     room = allowance - kept.sum(set => wide_summary_pages[set])
-    best = List
-      .filled_by(16, set => {
+    best = among
+      .map(set => {
         (set, model_reading(history, kept) - model_reading(history, kept + [set]))
       })
       .filter(((set, saved)) => saved > 0 and wide_summary_pages[set] <= room)
@@ -209,6 +215,57 @@ test "a plan matches a model that's given the history and the rows, and is what 
     kept = picks.map(pick => pick.0)
     expect summary_pages_on_disk() == kept.sum(set => wide_summary_pages[set])
     expect run("report").contains("Page reads: {model_reading(history, kept).with_commas()} to")
+  })
+}
+
+// Returns the summaries to keep once the table has changed to `wide_rows`.
+fn model_kept(to_keep: [Int], history: [PastQuestion], allowance: Int) -> List<Int> {
+  if to_keep.sum(set => wide_summary_pages[set]) <= allowance { return to_keep }
+  model_picks(history, allowance, to_keep).map(pick => pick.0)
+}
+
+// The corrections are most of `wide_rows`. The mistakes that they replace have one term and many
+// departments, so some summaries grow and others shrink.
+const corrections = as_csv(wide_rows.filter(row => row[0].size == 2))
+
+const uncorrected = as_csv(wide_rows.filter(row => row[0].size > 2))
+  + List.filled_by(5000, n => "t0,d{n % 1500},l0,r0\n").join("")
+
+test "the summaries that outlast a correction match a model" (
+  history: [PastQuestion; 8],
+  later: [PastQuestion; 3],
+  allowance: Allowance,
+  steps: Allowance,
+  is_deferred: Bool,
+) with scenarios {
+  set_time_limit(120s)
+  with_store(() => {
+    run("load -", uncorrected)
+    run("history add -", history.map(question => question.line()).join(""))
+    run("allow {allowance * 4}K")
+    picks = printed_picks(run("plan"))
+    to_keep = every_set.filter(set => picks.any(pick => pick.starts_with(model_label(set))))
+    run("apply --steps {steps} --step-pages 2")
+    run("history clear")
+    run("history add -", later.map(question => question.line()).join(""))
+
+    command = "replace - {List.filled_by(10, n => "term=t{n}").join(" ")}"
+    told = if is_deferred {
+      run("{command} --defer", corrections) + run("apply --step-pages 1")
+    } else {
+      run(command, corrections)
+    }
+
+    kept = model_kept(to_keep, later, allowance)
+    given_up = to_keep.filter(set => not kept.has(set))
+    expect told.lines().filter(line => line.starts_with("Dropped")).map(line => copy line).sorted()
+      == given_up.map(set => "Dropped {model_label(set)}.").sorted()
+    expect told.ends_with("Summaries up to date: {kept.size}\n")
+      == (not is_deferred and kept.size > 0)
+    report = run("report")
+    expect every_set.all(set => report.contains("\n{model_label(set)}, ") == kept.has(set))
+    expect summary_pages_on_disk() == kept.sum(set => wide_summary_pages[set])
+    expect run("repair") == "Every summary matches the base table.\n"
   })
 }
 
