@@ -177,12 +177,15 @@ pub fn Catalog.change_rows(edit self, take base: List<PageFile>, is_deferred: Bo
   claim @base == base
   claim @shelf.finished.is_empty() and @shelf.half_built is none and @real_sizes.is_empty()
 
+  // The move is to just the ones to keep, and gives none of them up yet.
+  claim @to_keep() == (old self).to_keep()
+
   estimates = @to_keep()
   @plan = none
   @base = base
   @shelf.clear()
   @real_sizes.clear()
-  @plan_refresh(@workload(), estimates, if is_deferred { :deferred_refresh } else { :refresh })
+  @plan_refresh(@workload(), estimates, is_deferred)
 }
 
 // Plans to keep these summaries, in place of any earlier plan.
@@ -190,11 +193,24 @@ pub fn Catalog.plan_refresh(
   edit self,
   take workload: Workload,
   estimates: [Outline],
-  purpose: Purpose = :refresh,
+  is_deferred: Bool = false,
 ) {
+  // They're all built, unless the table is empty or they don't fit at the sizes known so far.
+  claim if @plan is some(planned) {
+    planned.candidates == estimates.map(estimate => @known_outline(estimate.columns) else estimate)
+      and if @rows() > 0 and planned.candidates.sum(summary => summary.pages) <= @shelf.allowance {
+        planned.targets == planned.candidates
+      } else {
+        planned.targets.is_empty()
+      }
+  } else {
+    every estimate in estimates { @shelf.has_finished(estimate.columns) }
+  }
+
   candidates = estimates.map(estimate => @known_outline(estimate.columns) else estimate)
   all_fit = @rows() > 0 and candidates.sum(summary => Int(summary.pages)) <= @shelf.allowance
   targets = if all_fit { candidates } else { [] }
+  purpose = if is_deferred { Purpose.deferred_refresh } else { Purpose.refresh }
   @start_plan(Plan { workload, candidates, targets, purpose })
 }
 
@@ -207,6 +223,11 @@ fn Catalog.steps_to_choose(self, candidates: [Outline]) -> List<Step> {
 }
 
 pub fn Catalog.next_step(self) -> Step? {
+  // A choice waits until every size has been measured.
+  claim if result is :choose and @rows() > 0 and @plan is some(planned) {
+    every summary in planned.candidates { @real_sizes.has(summary.columns) }
+  }
+
   plan = try @plan
   if plan.has_to_choose() { return @steps_to_choose(plan.candidates)[0] }
   moves.next_step(@shelf.holdings(), plan.targets, @shelf.allowance)

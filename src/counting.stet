@@ -7,6 +7,12 @@ import ./store { Store }
 
 // Says for each of the column's codes whether the filter keeps it.
 pub fn kept_codes(store: Store, filter: Filter) -> List<Bool> {
+  claim if succeeds {
+    last Store.read_values(_, column) returned values
+      and column == filter.column
+      and result == values.map(value => filter.values.has(value))
+  }
+
   wanted = Set.of(filter.values)
   store.read_values(filter.column).map(value => wanted.has(value))
 }

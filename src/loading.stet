@@ -9,7 +9,7 @@ import ./files { PageFile }
 import ./pages { Code, Layout, PageAddress, PageWriter }
 import ./problems { Refused }
 import ./questions { Filter }
-import ./removing { Removal }
+import ./removing { CodeFilter, Removal }
 import ./store { Store }
 
 // A long load is split into files of about this many cells, so that it needn't fit in memory.
@@ -26,6 +26,11 @@ type Load {
 }
 
 fn Load.new(store: Store, cells_per_file: Int) -> Load {
+  claim if succeeds {
+    result.catalog.shelf.allowance == store.catalog.shelf.allowance
+      and result.base == store.catalog.base
+  }
+
   values = columns.all(store.catalog.columns.size).map(column => Set.of(store.read_values(column)))
   Load { catalog: store.catalog, base: store.catalog.base, values, cells_per_file }
 }
@@ -84,6 +89,9 @@ fn find_cells(catalog: Catalog, header: [Text]) -> List<Int> {
 // Returns how many rows there were, and refuses any that doesn't match the filters. The last of
 // them may be left unwritten.
 fn Load.read_csv(edit self, store: Store, take input: io.Reader, filters: [Filter]) -> Int {
+  claim @catalog.shelf.allowance == old @catalog.shelf.allowance
+  claim (old @base).is_prefix_of(@base)
+
   wanted = filters.map(filter => (filter.column, Set.of(filter.values)))
   var added = 0, cells = List<Int>()
   var lines = streams.LineReader.new(system.no_limit)
@@ -122,12 +130,33 @@ fn Load.read_csv(edit self, store: Store, take input: io.Reader, filters: [Filte
   }
 }
 
+fn Load.keep_unless_matched(edit self, row: [Code], filters: [CodeFilter]) {
+  // A row is left out just if every filter matches it.
+  claim if every filter in filters {
+    row.get(filter.column) is some(code) and filter.codes.get(code) == true
+  } {
+    @unwritten == old @unwritten
+  } else {
+    @unwritten == old @unwritten + row
+  }
+
+  if not removing.matches(filters, row) { @unwritten.extend(row) }
+}
+
 // Writes the unwritten rows, and what's left of the files that lose some. Those rows keep their
 // layout, and share a file where they can, so they never take more pages than they did.
 fn Load.write_rest(edit self, store: Store, removal: Removal) {
+  claim @catalog.shelf.allowance == old @catalog.shelf.allowance
+  claim every file in old @base {
+    @base.has(file) or any hit in removal.hits { hit.file == file }
+  }
+
+  @base.retain(file => not removal.hits.any(hit => hit.file == file))
+  spec untouched = @base
   var layout = @layout()
   for hit in reverse removal.hits.sorted_by(hit => hit.file.layout.code_widths.sum()) {
-    @base.retain(file => file != hit.file)
+    invariant untouched.is_prefix_of(@base)
+
     cells_left = (hit.file.records - hit.rows) * @values.size
     if cells_left == 0 { continue }
     if hit.file.layout != layout or @unwritten.size + cells_left > @cells_per_file {
@@ -135,9 +164,7 @@ fn Load.write_rest(edit self, store: Store, removal: Removal) {
       layout = hit.file.layout
     }
 
-    store.scan_rows(hit.file, row => {
-      if not removing.matches(removal.filters, row) { @unwritten.extend(row) }
-    })
+    store.scan_rows(hit.file, row => @keep_unless_matched(row, removal.filters))
   }
 
   @write_rows(store, layout)
@@ -145,6 +172,9 @@ fn Load.write_rest(edit self, store: Store, removal: Removal) {
 
 // Makes the change, unless it adds and removes no row.
 fn Load.commit(take self, edit store: Store, added: Int, removal: Removal, is_deferred: Bool) {
+  proved require @catalog.shelf.allowance == store.catalog.shelf.allowance
+  proved require store.catalog.base.is_prefix_of(@base)
+
   if added == 0 and removal.hits.is_empty() { return }
   @write_rest(store, removal)
   @write_new_values(store)
@@ -160,6 +190,9 @@ pub fn load(
   is_deferred: Bool = false,
   cells_per_file: Int = usual_cells_per_file,
 ) -> Int {
+  // A load gives up no file of rows.
+  claim before Store.commit(_, _, rewritten) { rewritten.is_empty() }
+
   var load = Load.new(store, cells_per_file)
   added = load.read_csv(store, input, [])
   load.commit(edit store, added, Removal {}, is_deferred)
