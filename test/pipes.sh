@@ -19,7 +19,8 @@ dd if=/dev/zero of=full bs=4096 oflag=nonblock 2> /dev/null || true
 status=0
 for command in "load -" "load silent" "load rows.csv" "count term" "count term --explain" \
   "count term --explain --no-record" "count age" "history show" "history add -" "sizes" \
-  "allow 8K" "plan" "apply" "repair" "report"; do
+  "allow 8K" "plan" "apply" "repair" "report" "remove level=masters" "replace - level=masters" \
+  "replace silent level=masters"; do
   rm -rf db
   cp -R planned db
   "$PROGRAM" db $command <&3 >&4 2>&4 &

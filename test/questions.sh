@@ -51,6 +51,21 @@ within 60 apply
 [ "$(grep -c '^Found' output)" -ge 20 ] || fail "too few estimates were wrong to show anything"
 grep -qx 'The move is over.' output || fail "the move isn't over"
 
+# Hundreds of summaries are built again after a change of rows, or picked among if they've outgrown
+# the allowance.
+make_store 30000 "30 40 4 3 2 6 5 8 2 3 12 2"
+ask 500 6 12
+within 60 plan --max-unions 0
+within 60 apply
+kept=$(ls db | grep -c '^summary-')
+[ "$kept" -ge 200 ] || fail "too few were picked to show anything"
+within 30 remove c1=0
+grep -q '^Summaries up to date' output || fail "the summaries weren't brought up to date"
+[ "$(ls db | grep -c '^summary-')" = "$kept" ] || fail "a summary was lost"
+"$PROGRAM" db allow "$(cat db/summary-* | wc -c)"
+within 30 load rows.csv
+grep -q '^Dropped' output || fail "no summary was given up"
+
 # Thousands of summaries are picked here. Work that grows with the cube of that takes minutes.
 make_store 5000 "2 2 2 2 2 2 2 2 2 2 2 2 2 2 2 2 2 2 2 2"
 ask 40000 4 20

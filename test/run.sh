@@ -57,6 +57,29 @@ expect_count 4,5 level residency
 expect_count 2-5 term department level residency
 [ "$("$PROGRAM" db repair)" = "Every summary matches the base table." ] || fail "a summary is wrong"
 
+# A term is corrected, with real kills. Each leaves the rows as they were or as they should be.
+awk -F, 'NR == 1 || $2 == "2026-fall" && $4 != "visiting"' rows.csv > fall.csv
+before=$("$PROGRAM" db count --no-record)
+{ grep -v ',2026-fall,' rows.csv; tail -n +2 fall.csv; } > corrected.csv
+mv corrected.csv rows.csv
+after=$(printf 'count\n%d' "$(tail -n +2 rows.csv | wc -l)")
+kept=$(ls db | grep -c '^summary-')
+for delay in 0.01 0.02 0.03 0.05 0.08 0.12 0.2; do
+  timeout -s KILL "$delay" "$PROGRAM" db replace fall.csv term=2026-fall || [ $? = 137 ]
+  expect_files_to_fit
+  total=$("$PROGRAM" db count --no-record)
+  [ "$total" = "$before" ] || [ "$total" = "$after" ] || fail "a correction was half made"
+done
+
+"$PROGRAM" db replace fall.csv term=2026-fall | grep -x "Summaries up to date: $kept" ||
+  fail "a summary was lost"
+size=$(cat db/rows-* | wc -c)
+cat fall.csv | "$PROGRAM" db replace - term=2026-fall
+[ "$(cat db/rows-* | wc -c)" -le "$size" ] || fail "the base table has grown"
+expect_files_to_fit
+expect_count 2,3,4 term department level
+[ "$("$PROGRAM" db repair)" = "Every summary matches the base table." ] || fail "a summary is wrong"
+
 allowance=$((100 * 1024))
 "$PROGRAM" db allow "$allowance"
 expect_files_to_fit
