@@ -34,6 +34,8 @@
 - Once the rows have changed, any failure exits with 3, even a user's file that's in the way.
 - A value stays in its column's list after its last row is removed, and still counts toward the
   width of that column's codes. Rows that `replace` adds get codes as wide as a load's would be.
+- What's left of files that lose rows is packed together where its codes are as wide, and never
+  takes more pages than it did.
 - Removing rows needs free disk for a second copy of what's left of the files that held them.
 - A lower allowance drops summaries at once, and starts once the rest fit.
 - The allowance covers summaries alone, and not the base table, the lists of values or the catalog.
