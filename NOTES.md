@@ -1,11 +1,10 @@
 # Notes
 
 ## Open questions about the spec
-- **Which history is "the present" one for a deferred move?** It's the history at the move's first
-  step. Without `--defer`, it's the history when the rows change. Later questions don't count, so a
-  move that's killed ends with the same summaries.
-- **Should a lower allowance break a full tie as `plan` does?** It keeps the summary that was built
-  first, as it always has. A change of rows follows the rule for ties below, so the two can differ.
+- **May a rename join two values?** It does, if some rows have NEW already: counts add the two up,
+  and no later rename can part them. Nothing is built again, so the summaries, even later ones, still
+  have a group for each. So their sizes, and the groups in `report`, can be higher than if the rows
+  had been loaded with NEW.
 
 ## Rules that must always hold
 1. Finished and half-built summaries, old and new together, never take more disk than the allowance,
@@ -22,8 +21,20 @@
 10. The table is wholly as before a change or wholly as after it, even after a kill or a power cut,
     and no row goes but those that the user asked to remove.
 11. No count or build ever reads a summary that's out of date.
+12. A rename is made wholly or not at all, even after a kill or a power cut.
+13. A rename adds and loses no row, and changes no value but the one that the user named.
 
 ## Other rules
+- A rename isn't a change of rows: it keeps the summaries, the measured sizes and any move, and
+  takes none of that move's steps, even if it was deferred.
+- A rename reads the whole base table and the column's list of values, and no summary. So those are
+  where it finds damage.
+- Renaming a value to itself counts its rows, and changes nothing.
+- Values are UTF-8, so a rename is refused if it would give rows a NEW that isn't, as a load is.
+- OLD and NEW may start with a dash. Only `-h`, `--help` and `--` need a `--` before them.
+- A move after a change of rows goes by the history when the rows change, or with `--defer`, by the
+  history at its first step. Later questions don't count, so a move that's killed ends with the same
+  summaries.
 - The old summaries' files go in the same change as the rows, even with `--defer`. Until one is
   built again, its counts read another or the base table. If `plan` or `allow` cuts in, those that
   weren't yet built are forgotten, with no "Dropped" line.
@@ -56,14 +67,15 @@
   needed, or else at the end of the move.
 - A new store's allowance is 0. K, M and G are powers of 1,024, and a part of a page is dropped.
 - Changing the allowance ends the move. Lowering it also drops what's half-built, and if the rest
-  don't fit, keeps those that would be picked under the new allowance.
+  don't fit, keeps those that would be picked under the new allowance. But it breaks a full tie by
+  keeping the summary that was built first, so it can differ from a change of rows.
 - Commands on one store take turns, so a count waits for a change of rows, or for a step of a move.
   None holds the store while it waits for a pipe. So `load` and `replace` first copy all of a pipe
   to the store's disk, and need room for that until the rows have changed.
 - A count that can't be recorded, as on a full disk, fails. `--no-record` needs no write access.
 - A damaged summary fails the count, and isn't passed over in silence. `repair` drops it.
-- To `repair`, `remove` and `replace`, a file of rows is also damaged if it has grown, or has a code
-  that no value has.
+- To `repair`, `remove`, `replace` and `rename`, a file of rows is also damaged if it has grown, or
+  has a code that no value has.
 - `repair` stops with 3 at a file that it can't open, and drops nothing.
 - An intact file that's copied in from another store or column isn't detected. If it has just the
   name that an interrupted change could have left, it's removed as that change's leftover.
@@ -77,7 +89,8 @@
   removed too: a file that it may have dropped, if some part passes its checksum, and an empty one
   that's named for the next summary.
 - Loading a file twice adds its rows twice. If a change of rows is interrupted or exits with 3
-  before its "Removed" or "Loaded" line, `report` or a count shows whether it was made.
+  before its "Removed" or "Loaded" line, `report` or a count shows whether it was made. So does a
+  count for a rename.
 - Values are compared and sorted as bytes, and may be empty.
 - A blank line in a CSV file is never a row. With one column, an empty value is written `""`.
 - A table's columns are fixed. There are at most 1,000, so that a record fits in a page, and a name
