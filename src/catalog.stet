@@ -11,7 +11,7 @@ import ./planning { Plan, Purpose }
 import ./problems { Refused }
 import ./shelf { HalfBuilt, Shelf, Summary }
 
-// `values` lists the column's different values, in the order of their codes.
+// `values` lists the value of each of the column's codes, in order. Several may have the same one.
 pub data Column { name: Text, values: FileId? = none, value_count: Size = 0 }
 
 pub type Catalog {

@@ -44,9 +44,11 @@ pub fn answer(store: Store, source: [PageFile], question: Question) -> Text {
 
   var out = csv.Writer.for_programs(',', line_ending: :lf)
   out.write_row(store.catalog.names(question.by) + ["count"])
-  for (group, count) in lines {
-    for value in group { out.write_cell(value) }
-    out.write_cell("{count}")
+
+  // Codes that share a value share a line.
+  for same in lines.chunks_by(line => line.0[..]) {
+    for value in same[0].0 { out.write_cell(value) }
+    out.write_cell("{same.sum(line => line.1)}")
     out.end_row()
   }
 

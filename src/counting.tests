@@ -1,4 +1,4 @@
-import server/scenarios { run_command, write_file }
+import server/scenarios { main_host, run_command, write_file }
 import ./helpers {
   expect_damage, expect_refusal, few_rows, flip_a_bit, header, run, with_plan, with_store,
 }
@@ -94,5 +94,38 @@ test "a summary's group can have every row of every load" with scenarios {
     rows = each(255, 256, 65_535, 65_536)
     for part in [rows - 1, 1] { run("load -", header + "fall,art,phd,local\n".repeat(part)) }
     expect_from_both("term", "(term)", "term,count\nfall,{rows}\n")
+  })
+}
+
+// Loads four rows, and lists math as the value of both the first department's code and the third's.
+fn with_shared_value(scene: fn()) {
+  with_store(() => {
+    run("load -", header + "fall,math,phd,a\nfall,art,phd,a\nfall,law,phd,a\nspring,law,phd,a\n")
+    main_host().run_function(() => {
+      var opened = store.open_to_edit("db")
+      var catalog = copy opened.catalog
+      id = catalog.new_file(:values)
+      opened.write_values(id, ["math", "art", "math"])
+      catalog.columns[1].values = id
+      opened.commit(catalog)
+    })
+
+    scene()
+  })
+}
+
+test "codes that share a value are counted and filtered as one" with scenarios {
+  with_shared_value(() => {
+    expect run("count department term")
+      == "department,term,count\nart,fall,1\nmath,fall,2\nmath,spring,1\n"
+    expect run("count department=math") == "count\n3\n"
+    expect run("remove department=math") == "Removed 3 rows.\n"
+  })
+}
+
+test "they keep that value when a load adds others" with scenarios {
+  with_shared_value(() => {
+    run("load -", header + "fall,zoo,phd,a\nfall,math,phd,a\nfall,law,phd,a\nfall,zoo,phd,a\n")
+    expect run("count department") == "department,count\nart,1\nlaw,1\nmath,4\nzoo,2\n"
   })
 }

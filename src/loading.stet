@@ -15,12 +15,37 @@ import ./store { Store }
 // A long load is split into files of about this many cells, so that it needn't fit in memory.
 const usual_cells_per_file = 1 << 24
 
-// A change that's under way. A value's code is its position in its column's set in `values`. `base`
-// has the files of rows that the table will have, so far.
+// The codes that a column's values get. A code is a position in the column's list of values, which
+// has `size` of them with those that are new. A value that's listed twice gets its first position.
+type Codebook { positions: Map<Text, Size>, size: Size }
+
+fn Codebook.new(listed: [Text]) -> Codebook {
+  var book = Codebook { positions: Map(), size: listed.size }
+  for position, value in listed { _ = book.positions.get_or_insert(value, position) }
+  book
+}
+
+fn Codebook.code_for(edit self, value: Text) -> Code {
+  position = @positions.get_or_insert(value, @size)
+  if position == @size { @size += 1 }
+  Code.of(position) else fail Refused { message: "a column has too many different values" }
+}
+
+// Returns the list that this was made from, with the new values after it.
+fn Codebook.extended(self, take listed: List<Text>) -> List<Text> {
+  listed.reserve(@size - listed.size)
+  for value, position in @positions {
+    if position == listed.size { listed.push(value) }
+  }
+
+  listed
+}
+
+// A change that's under way. `base` has the files of rows that the table will have, so far.
 type Load {
   catalog: Catalog,
   base: List<PageFile>,
-  values: List<Set<Text>>,
+  values: List<Codebook>,
   cells_per_file: Int,
   unwritten: List<Code> = [],
 }
@@ -31,22 +56,17 @@ fn Load.new(store: Store, cells_per_file: Int) -> Load {
       and result.base == store.catalog.base
   }
 
-  values = columns.all(store.catalog.columns.size).map(column => Set.of(store.read_values(column)))
+  values =
+    columns.all(store.catalog.columns.size).map(column => Codebook.new(store.read_values(column)))
   Load { catalog: store.catalog, base: store.catalog.base, values, cells_per_file }
 }
 
 // The layout for rows that are added now.
-fn Load.layout(self) -> Layout { Layout.for_rows(@values.map(known => Size(known.size))) }
+fn Load.layout(self) -> Layout { Layout.for_rows(@values.map(known => known.size)) }
 
 // `cells` says which of the row's cells belongs to each of the table's columns.
 fn Load.add_row(edit self, row: [Text], cells: [Int]) {
-  for column, cell in cells {
-    edit known = @values[column]
-    position = known.position(row[cell]) else known.size
-    if position == known.size { known.add(row[cell]) }
-    code = Code.of(position) else fail Refused { message: "a column has too many different values" }
-    @unwritten.push(code)
-  }
+  for column, cell in cells { @unwritten.push(@values[column].code_for(row[cell])) }
 }
 
 fn Load.write_rows(edit self, store: Store, layout: Layout) {
@@ -69,7 +89,7 @@ fn Load.write_new_values(edit self, store: Store) {
   for column, known in @values {
     if known.size == @catalog.columns[column].value_count { continue }
     id = @catalog.new_file(:values)
-    store.write_values(id, known.keys())
+    store.write_values(id, known.extended(store.read_values(column)))
     @catalog.columns[column].values = id
     @catalog.columns[column].value_count = known.size
   }

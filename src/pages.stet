@@ -50,7 +50,7 @@ fn code_widths(value_counts: [Size]) -> List<CodeWidth> {
   value_counts.map(values => CodeWidth(bytes_for(max(values - 1, 0))))
 }
 
-// `value_counts` says how many different values each column has.
+// `value_counts` says how long each column's list of values is.
 pub fn Layout.for_rows(value_counts: [Size]) -> Layout {
   claim codes_fit(value_counts, result.code_widths)
 
