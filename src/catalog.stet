@@ -23,8 +23,8 @@ pub type Catalog {
   // These outlast the summaries that were measured.
   pub readonly real_sizes: Map<Columns, SummaryPages> = Map(),
   next_file: Size = 1,
-  // The files that the last change gave up, until they've been removed. It's none if the catalog
-  // is from a release that kept no such list.
+  // The files that the last change gave up, until they've been removed, or the list of values that
+  // a rename has yet to commit. It's none if the catalog is from a release that kept no such list.
   pub dropped: Map<FileId, Fingerprint>? = none,
 }
   // A plan never has to guess the size of a summary that's finished.

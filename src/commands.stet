@@ -13,6 +13,7 @@ import ./picking { Outline, SummaryPages }
 import ./planning
 import ./problems { Refused, Unsound }
 import ./questions
+import ./renaming
 import ./report
 import ./sizing
 import ./store { Store }
@@ -139,6 +140,11 @@ fn tell_and_refresh<E>(
     if step.is_last { return report.up_to_date(step.to_keep.size) }
     to_keep = step.to_keep
   }
+}
+
+pub fn rename(folder: Path, column: Str, from: Text, to: Text) -> Text {
+  var opened = store.open_to_edit(folder)
+  report.renamed(renaming.rename(edit opened, opened.catalog.find_column(column), from, to))
 }
 
 pub data CountOptions {

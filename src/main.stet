@@ -21,6 +21,7 @@ claim never uses files except [
   Store.remove_leftovers,
   Store.commit,
   Store.write_values,
+  Store.replace_values,
   Store.write_rows,
   Store.commit_summary_pages,
 ]
@@ -40,6 +41,8 @@ type Command =
   | remove(filters: List<Text>, ChangeOptions)  // remove the rows that match each COLUMN=VALUE
   // remove the rows that match each COLUMN=VALUE, and add a CSV file's in their place
   | replace(file: cli.FileOrDash, filters: List<Text>, ChangeOptions)
+  // give the value NEW to every row that has OLD in a column
+  | rename(column: Text, old: cli.AnyText, new: cli.AnyText)
   | count(words: List<Text>, CountOptions)  // count by each COLUMN, where COLUMN=VALUE
   | history(HistoryCommand)  // show or change the record of past questions
   | sizes(SizingOptions)  // estimate the size of each summary that could save some reading
@@ -75,6 +78,7 @@ fn dispatch(folder: Path, command: Command) {
     :remove(words, options) => print(commands.remove(folder, words, options, line => print(line)))
     :replace(file, words, options) =>
       print(commands.replace(folder, file.path(), words, options, line => print(line)))
+    :rename(column, from, to) => print(commands.rename(folder, column, from.text(), to.text()))
     :count(words, options) => print(commands.count(folder, words, options))
     :history(:show) => print(history.as_log(store.read(folder)))
     :history(:add(file)) => commands.add_history(folder, file.path())

@@ -102,6 +102,8 @@ pub fn loaded(rows: Int) -> Text { "Loaded {rows.with_noun("row")}.\n" }
 
 pub fn removed(rows: Int) -> Text { "Removed {rows.with_noun("row")}.\n" }
 
+pub fn renamed(rows: Int) -> Text { "Renamed {rows.with_noun("row")}.\n" }
+
 pub fn up_to_date(summaries: Int) -> Text {
   if summaries == 0 { "" } else { "Summaries up to date: {summaries.with_commas()}\n" }
 }

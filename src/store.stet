@@ -83,13 +83,17 @@ pub fn open_to_edit(path: Path) -> Store {
   store
 }
 
+fn fingerprint_of(contents: [u8]) -> Fingerprint {
+  :first_page(crc.crc32c(0, contents.first_items(page_size)))
+}
+
 // Returns none if the file is gone, or if a user has put a link or a folder in its place.
 fn Store.fingerprint(self, id: FileId) -> Fingerprint? {
   if @folder.stat(id.name())?.kind != :file { return none }
   file = @folder.open(id.name()) catch io.Error { reason: :denied, .. } { return :unreadable }
   var page = List.filled(page_size, u8(0))
   size = file.read_at(0, edit page)
-  :first_page(crc.crc32c(0, page[..size]))
+  fingerprint_of(page[..size])
 }
 
 // Says whether a file holds what the store wrote, which its name doesn't show.
@@ -211,6 +215,24 @@ pub fn Store.write_values(self, id: FileId, take values: List<Text>) {
   claim never uses files except [io.Folder.save_new]
 
   @write_new(id, sealed(bytes.encode(ValueList { values })))
+}
+
+// Commits other values for a column's codes. The rows and the summaries hold only codes, so they
+// stay as they are.
+pub fn Store.replace_values(edit self, column: Int, take values: List<Text>) {
+  require values.size == @catalog.columns[column].value_count
+  claim never uses files except [Store.save, Store.write_new, Store.commit]
+
+  var catalog = copy @catalog
+  id = catalog.new_file(:values)
+  contents = sealed(bytes.encode(ValueList { values }))
+
+  // A list of values that follows no new rows would be taken for a user's copy, if this were cut
+  // short. So it's listed as dropped until it's committed.
+  @save(catalog, Map.of_pairs([(id, fingerprint_of(contents))]))
+  @write_new(id, contents)
+  catalog.columns[column].values = id
+  @commit(catalog)
 }
 
 pub fn Store.write_rows(self, id: FileId, pages: [u8]) {
