@@ -75,6 +75,7 @@ fn run_other(command: Str) {
     "allow" => allow("db", "8K")
     "load" => load_file("more.csv")
     "defer" => load_file("more.csv", defer: true)
+    "rename" => rename("db", "term", "t2", "t1")
     else => apply("db", none, 1, _ => {})
   }
 }
@@ -84,7 +85,7 @@ test "another command may run between any two steps of a move" {
   _ = allow("db", "16K")
   _ = plan("db", sizing.usual_max_unions)
   io.save("more.csv", as_csv(campus_rows(1)))
-  (turn, other) = (each(1..7), each("count", "plan", "allow", "load", "defer", "apply"))
+  (turn, other) = (each(1..7), each("count", "plan", "allow", "load", "defer", "rename", "apply"))
   var steps = 0
   always(files_fit_the_allowance, () => {
     ending = apply("db", none, 1, _ => {
@@ -92,7 +93,7 @@ test "another command may run between any two steps of a move" {
       if steps == turn { run_other(other) }
     })
 
-    goes_on = other is "count" | "plan" | "defer"
+    goes_on = other is "count" | "plan" | "defer" | "rename"
     expect ending
       == if goes_on { "The move is over.\n" } else { "Another command ended the move.\n" }
   })
@@ -103,7 +104,7 @@ test "another command may run between any two steps of a move" {
 test "so it may between a load's rows and its summaries" {
   prepare()
   io.save("more.csv", as_csv(campus_rows(1)))
-  other = each("count", "plan", "allow", "load", "defer", "apply")
+  other = each("count", "plan", "allow", "load", "defer", "rename", "apply")
   var told = ""
   always(files_fit_the_allowance, () => {
     ending = load("db", "more.csv", ChangeOptions { defer: false }, lines => {
@@ -557,4 +558,29 @@ test "so it is whatever fails, and the rows are safe once that's been told" {
     Disk.restart(0)  // The power fails, and all that wasn't synced is lost.
     expect_correction_to_recover(was_told, before, after)
   })
+}
+
+const changes_in_a_rename = 40
+
+test "wherever a rename is cut short, it's all or nothing, and the store is tidied up" {
+  set_time_limit(120s)
+  start = Move.roomy.files_after(3)
+  Fs.files = start
+  before = outcome()
+  to = each("new", "t2")
+  _ = rename("db", "term", "t1", to)
+  after = outcome()
+  expect after.answers != before.answers and after.summaries == before.summaries
+
+  Fs.files = start
+  interrupt(each(0..=changes_in_a_rename), changes_in_a_rename, () => {
+    _ = rename("db", "term", "t1", to)
+  })
+
+  expect [before, after].has(outcome())
+  expect_strays_to_be_refused(user_files)
+  expect_next_change_to_tidy_up()
+  expect_strays_to_be_refused(start.values())
+  _ = rename("db", "term", "t1", to)
+  expect outcome() == after
 }

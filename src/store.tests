@@ -7,6 +7,7 @@ import ./helpers {
   run, with_machine, with_plan, with_store,
 }
 import ./loading
+import ./renaming
 
 test "a store remembers its columns" with scenarios {
   with_store(() => {
@@ -54,6 +55,7 @@ table Command | arguments: Str {
   load_rows   | "db load more.csv --defer"
   remove_rows | "db remove term=t1 term=t2 --defer"
   correct     | "db replace more.csv term=t1 --defer"
+  rename      | "db rename term t1 t2"
   add_log     | "db history add more.log"
   raise       | "db allow 1M"
   replan      | "db plan"
@@ -72,14 +74,20 @@ fn in_the_middle_of_a_move(scene: fn()) {
 
 test "two commands at once act as if one ran after the other" with scenarios {
   set_time_limit(120s)
-  first = each(Command.count, :load_rows, :replan, :finish_one)
+  first = each(Command.count, :load_rows, :rename, :replan, :finish_one)
   second = each(Command.all)
   in_the_middle_of_a_move(() => check_concurrent(first.arguments, second.arguments, reads: reads))
 }
 
 test "a correction and its move can run at the same time as another command" with scenarios {
   set_time_limit(120s)
-  other = each("count term level", "load more.csv", "remove level=l1", "replace more.csv term=t1")
+  other = each(
+    "count term level",
+    "load more.csv",
+    "remove level=l1",
+    "replace more.csv term=t1",
+    "rename term t1 t2",
+  )
   with_store(() => {
     run("load -", as_csv(campus_rows(1100)))
     run("history add -", "1 term level")
@@ -92,8 +100,10 @@ test "a correction and its move can run at the same time as another command" wit
 
 test "whatever fails, a command happens completely or not at all" with scenarios {
   set_time_limit(120s)
-  command =
-    each(Command.count, :load_rows, :remove_rows, :correct, :add_log, :raise, :replan, :finish_one)
+  command = each(
+    Command.count, :load_rows, :remove_rows, :correct, :rename, :add_log, :raise, :replan,
+    :finish_one,
+  )
   in_the_middle_of_a_move(() => check_all_or_nothing(command.arguments, reads: reads))
 }
 
@@ -125,6 +135,18 @@ test "its rows can be replaced too, and its move's picks are kept" with scenario
     expect run("replace - term=t3", "term,department\nt3,d7\n")
       == "Removed 400 rows.\nLoaded 1 row.\nSummaries up to date: 2\n"
     expect run("count term term=t3 term=t4") == "term,count\nt3,1\nt4,400\n"
+    expect run("repair") == "Every summary matches the base table.\n"
+  })
+}
+
+test "its values can be renamed, even to one another, in the middle of its move" with scenarios {
+  with_machine(() => {
+    for (name, contents) in first_store { write_file("db/{name}", contents) }
+    expect run("rename term t3 t4") == "Renamed 400 rows.\n"
+    expect run("count term term=t3 term=t4") == "term,count\nt4,800\n"
+    expect run("apply")
+      == "Built (term, department) from the base table: 2 pages.\nThe move is over.\n"
+    expect run("count term=t4 department=d7") == "count\n8\n"
     expect run("repair") == "Every summary matches the base table.\n"
   })
 }
@@ -239,5 +261,19 @@ test "a load doesn't write over a file that a user adds while it runs" with scen
       expect loading.load(edit opened, io.reader("rows.csv")) fails Refused { .. }
       expect io.read_text(path) == "my notes"
     })
+  })
+}
+
+test "nor does a rename, and the next change doesn't take that file for a leftover" with scenarios {
+  with_plan(() => {
+    before = run("count term")
+    main_host().run_function(() => {
+      var opened = open_to_edit("db")
+      io.save("db/values-6", "my notes")
+      expect renaming.rename(edit opened, 0, "t1", "new") fails Refused { .. }
+    })
+
+    expect_refusal("count", "\"db/values-6\" is only named like the store's files; move it away")
+    expect read_file("db/values-6") == "my notes" and run("count term --no-record") == before
   })
 }
