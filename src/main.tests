@@ -67,7 +67,22 @@ fn Change.make(self, edit rows: List<List<Text>>, seed: Int, option: Str) {
   rows.extend(more)
 }
 
-// One round of a store's life: its rows may change, and its history and allowance do.
+// Of the values numbered 0 to 3, the filters keep two, and no loaded row has the level l3.
+type Number = Int where 0 <= it <= 3
+data Rename { column: Position, from: Number, to: Number }
+
+fn Rename.make(self, edit rows: List<List<Text>>) {
+  name = names[@column]
+  (from, to) = ("{name[..1]}{@from}", "{name[..1]}{@to}")
+  renamed = rows.count(row => row[@column] == from)
+  expect run("rename {name} {from} {to}") == "Renamed {renamed.with_noun("row")}.\n"
+  for edit row in rows {
+    if row[@column] == from { row[@column] = to }
+  }
+}
+
+// One round of a store's life: its rows may change, and its history and allowance do. Values may be
+// renamed in the middle of its move.
 data Round {
   change: Change?,
   defers: Bool,
@@ -77,6 +92,7 @@ data Round {
   wrong_estimate: Small?,
   steps: Small,
   step_pages: Int where 1 <= it <= 2,
+  renames: [Rename?; 3],
 }
 
 test "every count matches a model, and the files fit the allowance" (rounds: [Round; 3])
@@ -109,6 +125,7 @@ test "every count matches a model, and the files fit the allowance" (rounds: [Ro
       }
 
       run("apply --steps {round.steps} --step-pages {round.step_pages}")
+      for rename in round.renames.filter_map(rename => rename) { rename.make(edit rows) }
       expect summary_pages_on_disk() <= round.allowance
       for (question, _) in round.asked {
         expect run("count{words(question)}") == model_answer(rows, question)

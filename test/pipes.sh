@@ -20,7 +20,7 @@ status=0
 for command in "load -" "load silent" "load rows.csv" "count term" "count term --explain" \
   "count term --explain --no-record" "count age" "history show" "history add -" "sizes" \
   "allow 8K" "plan" "apply" "repair" "report" "remove level=masters" "replace - level=masters" \
-  "replace silent level=masters"; do
+  "replace silent level=masters" "rename level masters graduate"; do
   rm -rf db
   cp -R planned db
   "$PROGRAM" db $command <&3 >&4 2>&4 &

@@ -80,6 +80,26 @@ expect_files_to_fit
 expect_count 2,3,4 term department level
 [ "$("$PROGRAM" db repair)" = "Every summary matches the base table." ] || fail "a summary is wrong"
 
+# One department joins another, with real kills. Each leaves the counts as they were or as they
+# should be, and no summary's file is touched.
+summaries=$(cksum db/summary-*)
+"$PROGRAM" db count department --no-record > before
+for delay in 0.005 0.01 0.015 0.02 0.025 0.03 0.05; do
+  timeout -s KILL "$delay" "$PROGRAM" db rename department dept001 dept002 || [ $? = 137 ]
+  "$PROGRAM" db count department --no-record > "killed$delay"
+done
+
+"$PROGRAM" db rename department dept001 dept002
+"$PROGRAM" db count department --no-record > after
+for answer in killed*; do
+  cmp -s "$answer" before || cmp -s "$answer" after || fail "a rename was half made"
+done
+
+sed 's/,dept001,/,dept002,/' rows.csv > renamed.csv
+mv renamed.csv rows.csv
+[ "$(cksum db/summary-*)" = "$summaries" ] || fail "a rename changed a summary"
+expect_count 2,3,4 term department level
+
 allowance=$((100 * 1024))
 "$PROGRAM" db allow "$allowance"
 expect_files_to_fit
@@ -101,5 +121,8 @@ echo "1 student" | "$PROGRAM" db history add -
 "$PROGRAM" db apply | grep -F 'Built (student) from the base table: 1,100 pages' ||
   fail "the summary wasn't built"
 expect_files_to_fit
+[ "$("$PROGRAM" db rename student s7 s749999)" = "Renamed 2 rows." ] || fail "s7 wasn't renamed"
+sed 's/^s7,/s749999,/' rows.csv > renamed.csv
+mv renamed.csv rows.csv
 expect_count 1 student
 [ "$("$PROGRAM" db repair)" = "Every summary matches the base table." ] || fail "a summary is wrong"
