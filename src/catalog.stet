@@ -314,6 +314,21 @@ pub fn Catalog.set_allowance(edit self, allowance: Pages) {
   @shelf.set_allowance(allowance)
 }
 
+// Says that the two have the same rows, summaries, move, history and columns, but for which file
+// lists this column's values.
+pub spec fn Catalog.differs_only_in_values(self, other: Catalog, column: Int) -> Bool {
+  identical(self, Catalog { ..other, columns: @columns, next_file: @next_file, dropped: @dropped })
+    and @columns.size == other.columns.size
+    and every at, own in @columns {
+      own
+        == if at == column {
+          Column { ..other.columns[at], values: own.values }
+        } else {
+          other.columns[at]
+        }
+    }
+}
+
 pub fn Catalog.new_file(edit self, kind: FileKind) -> FileId {
   @next_file += 1
   FileId { kind, number: @next_file - 1 }

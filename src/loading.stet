@@ -86,6 +86,11 @@ fn Load.write_rows(edit self, store: Store, layout: Layout) {
 }
 
 fn Load.write_new_values(edit self, store: Store) {
+  // Every code keeps its value, even one that it shares with another.
+  claim before Store.write_values(_, _, written) {
+    last Store.read_values returned listed and listed.is_prefix_of(written)
+  }
+
   for column, known in @values {
     if known.size == @catalog.columns[column].value_count { continue }
     id = @catalog.new_file(:values)

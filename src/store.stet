@@ -223,6 +223,15 @@ pub fn Store.replace_values(edit self, column: Int, take values: List<Text>) {
   require values.size == @catalog.columns[column].value_count
   claim never uses files except [Store.save, Store.write_new, Store.commit]
 
+  // Wherever this is cut short, the saved catalog has all else as it was.
+  claim before Store.save(_, saved, _) { saved.differs_only_in_values((old self).catalog, column) }
+
+  // The column takes the new list in one save, and only once that list is on disk.
+  claim before Store.save(_, saved, _) {
+    saved.columns[column] == (old self).catalog.columns[column]
+      or (last Store.write_new(_, id, _) returned _ and saved.columns[column].values == id)
+  }
+
   var catalog = copy @catalog
   id = catalog.new_file(:values)
   contents = sealed(bytes.encode(ValueList { values }))
